@@ -1,0 +1,65 @@
+// The fan's controller, which trims and responds. Once a minute it counts the rooms' requests. If
+// there are more than it's set to ignore it raises the pressure, and otherwise it lowers it.
+import ./places { Place }
+
+pub const least_pressure = 60
+pub const most_pressure = 400
+pub const most_ignored = 8
+
+pub const trim = 4
+pub const response_per_request = 5
+pub const most_response = 15
+
+pub type Pascals = Int where least_pressure <= it <= most_pressure
+pub type Ignored = Int where 0 <= it <= most_ignored
+pub type Requests = Int where 0 <= it <= 3
+
+// What one room asks for in one minute.
+pub data Ballot { place: Place, requests: Requests }
+
+pub type Controller {
+  pub readonly pressure: Pascals,
+  pub readonly ignored: Ignored = 1,
+  pub readonly excluded: Set<Place> = Set(),
+}
+
+pub fn Controller.new(pressure: Pascals) -> Controller { Controller { pressure } }
+
+pub fn Controller.set_ignored(edit self, ignored: Ignored) { @ignored = ignored }
+
+pub fn Controller.set_excluded(edit self, place: Place, is_excluded: Bool) {
+  claim @excluded.has(place) == is_excluded
+  claim every other: Place {
+    other == place or @excluded.has(other) == (old @excluded).has(other)
+  }
+
+  if is_excluded { @excluded.add(place) } else { @excluded.swap_remove(place) }
+}
+
+// The number of requests from rooms that have a vote.
+pub fn Controller.count(self, ballots: [Ballot]) -> Int {
+  ballots.sum(ballot => if @excluded.has(ballot.place) { 0 } else { Int(ballot.requests) })
+}
+
+// The pressure that a count of requests leads to.
+pub fn Controller.pressure_after(self, count: Int) -> Pascals {
+  // Pressure rises only when the count of requests exceeds the number set to be ignored.
+  claim (result > @pressure) == (count > @ignored and @pressure < most_pressure)
+
+  // Otherwise it falls, and either way it moves by a small step.
+  claim (result < @pressure) == (count <= @ignored and @pressure > least_pressure)
+  claim -4 <= result - @pressure <= 15
+
+  if count <= @ignored { return max(@pressure - trim, least_pressure) }
+  response = min((count - @ignored) * response_per_request, most_response)
+  min(@pressure + response, most_pressure)
+}
+
+pub fn Controller.hold_vote(edit self, ballots: [Ballot]) {
+  // However much excluded rooms ask for, they can't raise the pressure.
+  claim if ballots.all(ballot => ballot.requests == 0 or @excluded.has(ballot.place)) {
+    @pressure <= old @pressure
+  }
+
+  @pressure = @pressure_after(@count(ballots))
+}
