@@ -10,7 +10,7 @@ pub type Fault = stuck(opening: Percent) | crushed(lost: Crush) | heater(watts: 
 pub table Kind | title: Str     | typical: Fault {
   stuck        | "Stuck damper" | :stuck(25)
   crushed      | "Crushed duct" | :crushed(85)
-  heater       | "Heater"       | :heater(3000)
+  heater       | "Heater"       | :heater(2500)
 }
 
 pub fn Fault.kind(self) -> Kind {

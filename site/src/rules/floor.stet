@@ -1,0 +1,78 @@
+// The whole floor at one minute: the rooms, the controller, and the air that's moving between them.
+import ./airflow { Flow }
+import ./controller { Ballot, Controller, Ignored, Requests }
+import ./ducts { Air }
+import ./faults { Fault }
+import ./places { Place, room_count }
+import ./room { Room, requests_for }
+
+const starting_pressure = 220
+
+pub type Floor {
+  pub readonly minute: Size = 0,
+  pub readonly rooms: List<Room>,
+  pub readonly controller: Controller,
+  pub readonly air: Air,
+}
+  claim @rooms.size == room_count and @air.flow.rooms.size == room_count
+  claim every place: Place { @rooms[Int(place)].place == place }
+
+pub fn Floor.new() -> Floor {
+  rooms = Place.all.map(place => Room(place))
+  Floor { rooms, controller: Controller(starting_pressure), air: air_in(rooms, starting_pressure) }
+}
+
+fn air_in(rooms: [Room], pressure: Size) -> Air {
+  ducts.solve(pressure, rooms.map(room => room.conductance()))
+}
+
+pub fn Floor.room(self, place: Place) -> Room { @rooms[Int(place)] }
+
+pub fn Floor.flow_to(self, place: Place) -> Flow { @air.flow.rooms[Int(place)] }
+
+pub fn Floor.requests_from(self, place: Place) -> Requests {
+  asking = @room(place)
+  requests_for(asking.command, @flow_to(place), asking.wanted())
+}
+
+pub fn Floor.ballots(self) -> List<Ballot> {
+  Place.all.map(place => Ballot { place, requests: @requests_from(place) })
+}
+
+pub fn Floor.counted_requests(self) -> Int { @controller.count(@ballots()) }
+
+pub fn Floor.is_excluded(self, place: Place) -> Bool { @controller.excluded.has(place) }
+
+pub fn Floor.advance(edit self) {
+  claim if @controller.pressure > old @controller.pressure {
+    (old self).counted_requests() > old @controller.ignored
+  }
+
+  rooms = @rooms.map(room => room.after_minute(@minute, @flow_to(room.place), none))
+  @controller.hold_vote(@ballots())
+  @air = air_in(rooms, @controller.pressure)
+  @rooms = rooms
+  @minute += 1
+}
+
+pub fn Floor.set_fault(edit self, place: Place, fault: Fault?) {
+  claim @controller.pressure == old @controller.pressure
+
+  @rooms[Int(place)].set_fault(fault)
+  @air = air_in(@rooms, @controller.pressure)
+}
+
+pub fn Floor.set_ignored(edit self, ignored: Ignored) { @controller.set_ignored(ignored) }
+
+pub fn Floor.set_excluded(edit self, place: Place, is_excluded: Bool) {
+  // A room loses its vote and nothing else, so it keeps its damper, its air and its discomfort.
+  claim identical(self, Floor { ..old self, controller: @controller })
+
+  @controller.set_excluded(place, is_excluded)
+}
+
+// Every damper on every floor is at least at its minimum, whether or not its room has a vote.
+pub proof fn keeps_minimum_opening(floor: Floor, place: Place) {
+  claim floor.room(place).opening() >= place.minimum
+  claim floor.room(place).command >= place.minimum
+}

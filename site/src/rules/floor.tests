@@ -1,0 +1,62 @@
+import ./faults { Kind }
+
+fn run(edit floor: Floor, minutes: Int) {
+  for _ in 0..minutes { floor.advance() }
+}
+
+test "a sound floor keeps every room comfortable all day, on a low pressure" {
+  var floor = Floor()
+  run(edit floor, 40)
+  for _ in 0..600 {
+    floor.advance()
+    expect 100 < floor.controller.pressure < 180
+    expect floor.rooms.all(room => room.comfort() == :comfortable)
+  }
+}
+
+test "any fault in any room drives the fan, and no other room asks" {
+  place = each(Place.all)
+  var floor = Floor()
+  floor.set_fault(place, each(Kind.all).typical)
+  run(edit floor, 120)
+  expect floor.controller.pressure > 220
+  expect floor.ballots().filter(ballot => ballot.requests > 0).map(ballot => ballot.place)
+    == [place]
+}
+
+test "excluding the faulty room lets the pressure down, and leaves the room hot and asking" {
+  var floor = Floor()
+  floor.set_fault(:boardroom, :stuck(25))
+  run(edit floor, 90)
+  expect floor.controller.pressure == 400
+  floor.set_excluded(:boardroom, true)
+  run(edit floor, 90)
+  expect floor.controller.pressure < 160
+  expect floor.room(:boardroom).comfort() == :hot and floor.requests_from(:boardroom) == 3
+  expect floor.flow_to(:boardroom) > 0
+}
+
+test "ignoring too many requests leaves sound rooms short" {
+  var floor = Floor(), usual = Floor()
+  floor.set_ignored(8)
+  run(edit floor, 240)
+  run(edit usual, 240)
+  expect floor.controller.pressure < usual.controller.pressure - 15
+  expect floor.ballots().count(ballot => ballot.requests > 0) >= 5
+}
+
+test "a repaired room recovers" {
+  var floor = Floor()
+  floor.set_fault(:studio, :crushed(85))
+  run(edit floor, 200)
+  floor.set_fault(:studio, none)
+  run(edit floor, 120)
+  expect floor.room(:studio).comfort() == :comfortable and floor.controller.pressure < 180
+}
+
+test "a fault changes the air at once" {
+  var floor = Floor()
+  before = floor.flow_to(:legal)
+  floor.set_fault(:legal, :crushed(85))
+  expect floor.flow_to(:legal) * 2 < before
+}
