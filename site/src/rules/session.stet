@@ -1,0 +1,84 @@
+// A training session. Beside the trainee's floor runs a sound twin, which has no faults and keeps
+// the usual settings, so the gap between the two is what the trainee's floor wastes.
+import ./controller { Ballot, Ignored }
+import ./faults { Fault }
+import ./floor { Floor }
+import ./places { Place }
+
+pub const history_minutes = 240
+
+// The floor at one minute, and the vote that led to its pressure.
+pub data Sample {
+  minute: Size,
+  pressure: Int,
+  twin_pressure: Int,
+  ballots: List<Ballot> = [],
+  counted: Int = 0,
+  ignored: Int = 0,
+}
+
+pub type Session {
+  pub readonly floor: Floor,
+  pub readonly twin: Floor,
+  pub readonly history: List<Sample>,
+  pub readonly wasted_watt_minutes: Int = 0,
+}
+  // Whatever the trainee does, the pressure changes only at a recorded vote, and it rises only if
+  // that vote counted more requests than it ignored.
+  claim @history.size > 0 and @history[@history.size - 1].pressure == @floor.controller.pressure
+  claim every i in 1..@history.size {
+    @history[i].pressure <= @history[i - 1].pressure or @history[i].counted > @history[i].ignored
+  }
+
+pub fn Session.new() -> Session {
+  start = Floor()
+  pressure = start.controller.pressure
+  first = Sample { minute: 0, pressure, twin_pressure: pressure }
+  Session { floor: start, twin: start, history: [first] }
+}
+
+pub fn Session.run(edit self, minutes: Size) {
+  for _ in 0..minutes { @advance() }
+}
+
+fn Session.advance(edit self) {
+  ballots = @floor.ballots()
+  counted = @floor.counted_requests()
+  ignored = @floor.controller.ignored
+  @wasted_watt_minutes += @floor.air.fan_watts() - @twin.air.fan_watts()
+
+  @floor.advance()
+  @twin.advance()
+  @history.push(Sample {
+    minute: @floor.minute,
+    pressure: @floor.controller.pressure,
+    twin_pressure: @twin.controller.pressure,
+    ballots,
+    counted,
+    ignored,
+  })
+
+  if @history.size > history_minutes + 1 { _ = @history.remove(0) }
+}
+
+pub fn Session.set_fault(edit self, place: Place, fault: Fault?) { @floor.set_fault(place, fault) }
+
+pub fn Session.set_ignored(edit self, ignored: Ignored) { @floor.set_ignored(ignored) }
+
+pub fn Session.set_excluded(edit self, place: Place, is_excluded: Bool) {
+  @floor.set_excluded(place, is_excluded)
+}
+
+// A day on which a fault appeared after `sound_for` minutes, and has had `faulty_for` to work.
+pub fn Session.with_fault(
+  place: Place,
+  fault: Fault,
+  sound_for: Size,
+  faulty_for: Size,
+) -> Session {
+  var session = Session()
+  session.run(sound_for)
+  session.set_fault(place, fault)
+  session.run(faulty_for)
+  session
+}
