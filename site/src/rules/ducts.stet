@@ -3,7 +3,7 @@
 //
 // Each part passes `conductance * sqrt(pressure drop)` liters a second. Since they all follow that
 // one law, they combine as resistors do, and the network is solved without iterating.
-import ./airflow { Airflow, Draw }
+import ./airflow { Airflow, Draw, Flow }
 import ./places { Place, room_count }
 
 data Duct { from: Size, conductance: F64 }
@@ -22,7 +22,7 @@ const mains: List<Duct> = [
 ]
 
 const joint_count = 10
-const first_fork = 4
+pub const first_fork = 4
 const leak_conductance = 0.5
 
 // `pressures` has the pascals at each joint.
@@ -30,6 +30,20 @@ pub data Air { flow: Airflow, pressures: List<F64> }
 
 // The pressure at the start of a room's own duct.
 pub fn Air.pressure_at(self, place: Place) -> F64 { @pressures[fork_of(Int(place))] }
+
+// The air that arrives at a joint, to leak there or to go on.
+pub fn Air.arriving_at(self, joint: Size) -> Flow {
+  var total = @flow.leaks[joint]
+  for room, flow in @flow.rooms {
+    if fork_of(room) == joint { total += flow }
+  }
+
+  for i, duct in mains {
+    if duct.from == joint { total += @arriving_at(i + 1) }
+  }
+
+  total
+}
 
 fn fork_of(room: Size) -> Size { first_fork + room / 2 }
 

@@ -42,6 +42,14 @@ test "each room gets what its pressure pushes in" (pressure: Pascals, sizes: [u8
   }
 }
 
+test "the air at a joint is all that ends there or beyond it" {
+  air = solve(200, List.filled_by(12, room => F64(room + 1)))
+  (rooms, leaks) = (air.flow.rooms, air.flow.leaks)
+  expect air.arriving_at(0) == air.flow.fan
+  expect air.arriving_at(3)
+    == rooms[4] + rooms[5] + rooms[10] + rooms[11] + leaks[3] + leaks[6] + leaks[9]
+}
+
 test "shutting one room sends more air to every other" {
   var outlets = List.filled(12, 10.0)
   before = solve(200, outlets).flow

@@ -1,0 +1,18 @@
+// Steps and targets that the page's tests share.
+import test_tabs { BrowserTab, css, open_tab }
+import ./rules/places { Place }
+import ./rules/session { Session }
+
+// The page as it opens, at 11:00, with its clock stopped.
+pub fn open_paused() -> BrowserTab {
+  tab = open_tab("/")
+  tab.click("Pause")
+  tab
+}
+
+// The session that the page opens on, for a test to work out its own answers from.
+pub fn opening_session() -> Session { Session.with_fault(:boardroom, :stuck(25), 90, 90) }
+
+pub fn tile(place: Place, part: Str = "") -> Text { css("[data-room={place.name}] {part}") }
+
+pub fn shown(tab: BrowserTab, selector: Str) -> List<Text> { tab.texts(css(selector)) }

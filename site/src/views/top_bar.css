@@ -1,0 +1,7 @@
+header { display: flex; flex-wrap: wrap; align-items: center; gap: 10px 28px; padding: 14px 0 }
+h1 { display: flex; align-items: center; gap: 10px; margin: 0 auto 0 0; font-size: 1.3rem }
+h1 :global(svg) { color: var(--air) }
+.row { --gap: 8px }
+.clock { min-width: 6.2rem; font-size: 1.25rem; font-weight: 600 }
+.clock small { display: inline; color: var(--faint); font-size: 0.8rem; font-weight: 400 }
+.pause { min-width: 5.6rem }

@@ -1,0 +1,35 @@
+// The title, and the controls for the clock.
+import icons { Icon }
+import ../console { Speed }
+import ../words
+
+pub view TopBar() {
+  <header>
+    <h1><Icon name={icons.fan}/>"The Room Driving the Fan"</h1>
+    <ClockControls/>
+  </header>
+}
+
+view ClockControls() {
+  <div class="row">
+    <p class="clock" role="timer">
+      <small>"{words.day(console.floor.minute)} "</small>
+      {words.time_of_day(console.floor.minute)}
+    </p>
+    <button class="pause" on.click={console.toggle_running()}>
+      if console.is_running {
+        <Icon name={icons.pause}/>"Pause"
+      } else {
+        <Icon name={icons.play}/>"Run"
+      }
+    </button>
+    <div class="segmented" role="group" aria-label="Speed">
+      for speed in Speed.all {
+        <button aria-pressed={console.speed == speed} on.click={console.set_speed(speed)}>
+          {speed.title}
+        </button>
+      }
+    </div>
+    <button on.click={console.skip_hour()}><Icon name={icons.fast_forward}/>"Skip an hour"</button>
+  </div>
+}

@@ -1,0 +1,19 @@
+// How the page words its numbers and states.
+import ./rules/room { Comfort, minutes_a_day, opening_hour }
+
+pub fn time_of_day(minute: Int) -> Text {
+  since_opening = minute % minutes_a_day
+  "{opening_hour + since_opening / 60}:{(since_opening % 60).zero_pad(2)}"
+}
+
+pub fn day(minute: Int) -> Text { "Day {minute / minutes_a_day + 1}" }
+
+expect [0, 65, 599, 600].map(time_of_day) == ["8:00", "9:05", "17:59", "8:00"]
+expect [599, 600].map(day) == ["Day 1", "Day 2"]
+
+pub table feeling(comfort: Comfort) -> Str {
+  :cold        => "Cold"
+  :comfortable => "Comfortable"
+  :warm        => "Warm"
+  :hot         => "Hot"
+}
