@@ -49,3 +49,17 @@ p { margin: 0 }
 .comfort-comfortable { --tone: var(--ink) }
 .comfort-warm { --tone: var(--warm) }
 .comfort-hot { --tone: var(--hot) }
+
+.part { display: grid; gap: 10px; padding-top: 12px; border-top: 1px solid var(--line) }
+
+.choices { display: grid; grid-template-columns: repeat(3, 1fr); gap: 8px }
+
+.choices :where(button) {
+  flex-direction: column;
+  gap: 4px;
+  height: auto;
+  padding: 8px 4px;
+  border: 1px solid var(--line);
+  font-size: 0.8rem;
+  white-space: normal;
+}

@@ -1,6 +1,7 @@
 // A ventilation console for a simulated office floor.
 import ./console
 import ./views/plan { Plan }
+import ./views/room_panel { RoomPanel }
 import ./views/top_bar { TopBar }
 
 view Page() {
@@ -8,6 +9,7 @@ view Page() {
     <TopBar/>
     <main>
       <Plan/>
+      <RoomPanel key={console.selected} place={console.selected}/>
     </main>
   </div>
 }

@@ -1,4 +1,5 @@
 // The page's state, and everything that the trainee can do to it.
+import ./rules/faults { Fault }
 import ./rules/places { Place }
 import ./rules/session { Session }
 
@@ -33,3 +34,7 @@ pub fn set_speed(chosen: Speed) { @speed = chosen }
 pub fn skip_hour() { @session.run(60) }
 
 pub fn select(place: Place) { @selected = place }
+
+pub fn set_fault(place: Place, fault: Fault?) { @session.set_fault(place, fault) }
+
+pub fn set_excluded(place: Place, is_excluded: Bool) { @session.set_excluded(place, is_excluded) }

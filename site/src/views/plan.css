@@ -22,3 +22,8 @@ text { fill: #b4c2d6; font-size: 13.5px }
 
 /* The zoom buttons go beside the key, where they don't cover a room. */
 .plan :global(:has(> button[aria-label="Zoom in"])) { inset: auto 0 -40px auto }
+
+.excluded rect { stroke-dasharray: 7 5 }
+.excluded .request { fill: none; stroke: var(--faint) }
+.no-vote { fill: var(--ink); font-size: 12px; font-weight: 600 }
+.fault { color: var(--hot) }

@@ -1,10 +1,12 @@
 // The floor plan, on which each room is a button.
+import icons { Icon }
 import extra/zoomable { Zoomable }
 import ../console
 import ../rules/airflow { liters }
 import ../rules/places { Place }
 import ../words
 import ./ductwork { Ductwork, damper_at }
+import ./fault_picker { icon_of }
 import ./geometry { half_corridor, room_depth, room_width, west_wall }
 
 pub view Plan() {
@@ -37,6 +39,7 @@ view RoomTile(place: Place) {
 
   <g
     class="room comfort-{@room.comfort().name}"
+    class.excluded={console.floor.is_excluded(place)}
     data-room={place.name}
     role="button"
     tabindex="0"
@@ -50,14 +53,27 @@ view RoomTile(place: Place) {
     <g transform="translate({left + 13} {if geometry.is_north(place) { top } else { top + 80 }})">
       <Readout place={place}/>
     </g>
-    <text
-      class="command"
-      x={geometry.middle_of(place) + 20}
-      y={geometry.toward(place, damper_at) + 5}
-    >
-      "{@room.command}%"
-    </text>
+    <g transform="translate({geometry.middle_of(place)} {geometry.toward(place, damper_at)})">
+      <DamperNotes place={place}/>
+    </g>
   </g>
+}
+
+// What's written on either side of a room's damper.
+view DamperNotes(place: Place) {
+  live room = console.floor.room(place)
+
+  <text class="command" x="20" y="5">"{@room.command}%"</text>
+  if console.floor.is_excluded(place) { <text class="no-vote" x="-64" y="5">"No vote"</text> }
+  if @room.fault is some(fault) {
+    <g
+      class="fault"
+      transform="translate(-64 {geometry.toward(place, 25) - 12})"
+      data-fault={fault.kind().name}
+    >
+      <Icon name={icon_of(fault.kind())}/>
+    </g>
+  }
 }
 
 view Readout(place: Place) {

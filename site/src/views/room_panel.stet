@@ -1,0 +1,45 @@
+// The chosen room's readings, and what can be done to it.
+import ../console
+import ../rules/airflow { liters }
+import ../rules/places { Place }
+import ../words
+import ./fault_picker { FaultPicker }
+
+pub view RoomPanel(place: Place) {
+  live room = console.floor.room(place)
+
+  <section class="panel room-panel comfort-{@room.comfort().name}" aria-label="The chosen room">
+    <header>
+      <h2>{place.title}</h2>
+      <p class="comfort">"{@room.temperature.to_fixed(1)} °C · {words.feeling(@room.comfort())}"</p>
+    </header>
+    <dl>
+      <Reading label="Air" note="wants {liters(@room.wanted())}">
+        "{liters(console.floor.flow_to(place))} L/s"
+      </Reading>
+      <Reading label="Damper told" note="minimum {place.minimum}%">"{@room.command}%"</Reading>
+      <Reading
+        label="Requests"
+        note={if console.floor.is_excluded(place) { "not counted" } else { "counted" }}
+      >
+        "{console.floor.requests_from(place)}"
+      </Reading>
+    </dl>
+    <label>
+      <input
+        type="checkbox"
+        role="switch"
+        checked={console.floor.is_excluded(place)}
+        on.change={console.set_excluded(place, checked)}
+      />
+      "Exclude from the vote"
+    </label>
+    <FaultPicker place={place}/>
+  </section>
+}
+
+view Reading(label: Str, note: Str, children: view()) {
+  <div>
+    <dt class="hint">{label}</dt><dd class="value">children()</dd><dd class="hint">{note}</dd>
+  </div>
+}
