@@ -3,6 +3,7 @@ import ./airflow { Flow }
 import ./controller { Ballot, Controller, Ignored, Requests }
 import ./ducts { Air }
 import ./faults { Fault }
+import ./movements { Movement, Trial }
 import ./places { Place, room_count }
 import ./room { Room, requests_for }
 
@@ -13,6 +14,7 @@ pub type Floor {
   pub readonly rooms: List<Room>,
   pub readonly controller: Controller,
   pub readonly air: Air,
+  pub readonly trial: Trial? = none,
 }
   claim @rooms.size == room_count and @air.flow.rooms.size == room_count
   claim every place: Place { @rooms[Int(place)].place == place }
@@ -43,16 +45,28 @@ pub fn Floor.counted_requests(self) -> Int { @controller.count(@ballots()) }
 
 pub fn Floor.is_excluded(self, place: Place) -> Bool { @controller.excluded.has(place) }
 
+pub fn Floor.is_under_test(self, place: Place) -> Bool { @trial?.moves(place) else false }
+
 pub fn Floor.advance(edit self) {
   claim if @controller.pressure > old @controller.pressure {
     (old self).counted_requests() > old @controller.ignored
   }
 
-  rooms = @rooms.map(room => room.after_minute(@minute, @flow_to(room.place), none))
+  rooms = @rooms.map(room => @room_after_minute(room))
   @controller.hold_vote(@ballots())
   @air = air_in(rooms, @controller.pressure)
   @rooms = rooms
+  @trial = @trial?.after_minute()
   @minute += 1
+}
+
+fn Floor.room_after_minute(self, room: Room) -> Room {
+  room.after_minute(@minute, @flow_to(room.place), @trial?.opening_for(room.place))
+}
+
+// Only one test runs at a time, so this does nothing if there's one under way.
+pub fn Floor.start_trial(edit self, movement: Movement, place: Place) {
+  if @trial is none { @trial = Trial(movement, place) }
 }
 
 pub fn Floor.set_fault(edit self, place: Place, fault: Fault?) {

@@ -2,7 +2,9 @@
 // the usual settings, so the gap between the two is what the trainee's floor wastes.
 import ./controller { Ballot, Ignored }
 import ./faults { Fault }
+import ./findings { Reading }
 import ./floor { Floor }
+import ./movements { Movement }
 import ./places { Place }
 
 pub const history_minutes = 240
@@ -22,6 +24,7 @@ pub type Session {
   pub readonly twin: Floor,
   pub readonly history: List<Sample>,
   pub readonly wasted_watt_minutes: Int = 0,
+  readings: List<Reading> = [],
 }
   // Whatever the trainee does, the pressure changes only at a recorded vote, and it rises only if
   // that vote counted more requests than it ignored.
@@ -38,7 +41,24 @@ pub fn Session.new() -> Session {
 }
 
 pub fn Session.run(edit self, minutes: Size) {
-  for _ in 0..minutes { @advance() }
+  for _ in 0..minutes {
+    moving = Place.all.filter(place => @floor.is_under_test(place))
+    @advance()
+    for place in moving { @note(findings.take_reading(@floor, place)) }
+  }
+}
+
+fn Session.note(edit self, reading: Reading) {
+  @readings.retain(other => other.place != reading.place or other.command != reading.command)
+  @readings.push(reading)
+}
+
+pub fn Session.readings_of(self, place: Place) -> List<Reading> {
+  @readings.filter(reading => reading.place == place).sorted_by(reading => reading.command)
+}
+
+pub fn Session.start_trial(edit self, movement: Movement, place: Place) {
+  @floor.start_trial(movement, place)
 }
 
 fn Session.advance(edit self) {
@@ -61,7 +81,11 @@ fn Session.advance(edit self) {
   if @history.size > history_minutes + 1 { _ = @history.remove(0) }
 }
 
-pub fn Session.set_fault(edit self, place: Place, fault: Fault?) { @floor.set_fault(place, fault) }
+// What the tests found in the room no longer holds, so it's forgotten.
+pub fn Session.set_fault(edit self, place: Place, fault: Fault?) {
+  @floor.set_fault(place, fault)
+  @readings.retain(reading => reading.place != place)
+}
 
 pub fn Session.set_ignored(edit self, ignored: Ignored) { @floor.set_ignored(ignored) }
 

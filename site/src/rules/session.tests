@@ -1,5 +1,11 @@
 type Minutes = Int where 0 <= it <= 20
-type Step = wait(Minutes) | damage(Place, Fault?) | ignore(Ignored) | exclude(Place, Bool)
+
+type Step =
+  | wait(Minutes)
+  | damage(Place, Fault?)
+  | ignore(Ignored)
+  | exclude(Place, Bool)
+  | move(Movement, Place)
 
 test "a floor that's left alone wastes nothing" {
   var session = Session()
@@ -33,6 +39,7 @@ test "nothing that a trainee does can make the simulation run away" (steps: List
     match step {
       :wait(minutes) => session.run(minutes)
       :damage(place, fault) => session.set_fault(place, fault)
+      :move(movement, place) => session.start_trial(movement, place)
       :ignore(count) => session.set_ignored(count)
       :exclude(place, is_excluded) => session.set_excluded(place, is_excluded)
     }
