@@ -19,6 +19,10 @@ pub data Sample {
   ignored: Int = 0,
 }
 
+pub fn Sample.requests_from(self, place: Place) -> Int {
+  @ballots.sum(ballot => if ballot.place == place { Int(ballot.requests) } else { 0 })
+}
+
 pub type Session {
   pub readonly floor: Floor,
   pub readonly twin: Floor,

@@ -1,0 +1,65 @@
+// Ranks the rooms by how hard they've been asking, and says who's behind the present pressure.
+import ./places { Place }
+import ./session { Sample, Session }
+
+pub const ranking_minutes = 30
+
+// `asked` is the sum of a room's requests at each recent vote.
+pub data Suspect { place: Place, asked: Int }
+
+fn latest(history: [Sample], minutes: Size) -> [Sample] {
+  history[max(history.size - minutes, 0)..]
+}
+
+fn asked_by(place: Place, samples: [Sample]) -> Int {
+  samples.sum(sample => sample.requests_from(place))
+}
+
+pub fn rank(history: [Sample]) -> List<Suspect> {
+  spec recent = latest(history, ranking_minutes)
+  claim is_permutation(result, Place.all.map(place => Suspect {
+    place,
+    asked: asked_by(place, recent),
+  }))
+
+  claim every i in 1..result.size { result[i - 1].asked >= result[i].asked }
+
+  samples = latest(history, ranking_minutes)
+  var suspects = Place.all.map(place => Suspect { place, asked: asked_by(place, samples) })
+  suspects.sort_by(suspect => -suspect.asked)
+  suspects
+}
+
+// The rooms that have lately been so short of air as to send more than one request.
+pub fn starved(history: [Sample]) -> List<Place> {
+  samples = latest(history, ranking_minutes)
+  Place.all.filter(place => samples.any(sample => sample.requests_from(place) > 1))
+}
+
+pub type Situation = driven_by(List<Place>) | easing | uncomfortable(List<Place>) | settled
+
+// The controller hunts up and down by itself, so a smaller gap from the twin means nothing.
+const telling_gap = 40
+
+// A room that holds the pressure steady wins only some of the votes, so several are looked at.
+const driving_minutes = 10
+
+pub fn situation(session: Session) -> Situation {
+  floor = session.floor
+  if floor.controller.pressure >= session.twin.controller.pressure + telling_gap {
+    rooms = drivers(session)
+    return if rooms.is_empty() { :easing } else { :driven_by(rooms) }
+  }
+
+  suffering = Place.all.filter(place => floor.room(place).comfort() != :comfortable)
+  if suffering.is_empty() { :settled } else { :uncomfortable(suffering) }
+}
+
+// The rooms behind the latest vote that would still raise the pressure, as things are set now.
+fn drivers(session: Session) -> List<Place> {
+  controller = session.floor.controller
+  samples = latest(session.history, driving_minutes)
+  rise = samples.last_where(sample => controller.count(sample.ballots) > controller.ignored)
+    else return []
+  Place.all.filter(place => rise.requests_from(place) > 0 and not controller.excluded.has(place))
+}

@@ -1,0 +1,42 @@
+import ./controller { Ballot }
+import ./faults { Kind }
+
+fn votes(count: Size, ballots: List<Ballot>) -> List<Sample> {
+  List.filled(count, Sample { minute: 0, pressure: 100, twin_pressure: 100, ballots })
+}
+
+test "the ranking adds up the last thirty votes, and a tie keeps the floor's order" {
+  history = votes(20, [Ballot { place: :legal, requests: 3 }])
+    + votes(20, [Ballot { place: :sales, requests: 2 }])
+    + votes(6, [Ballot { place: :library, requests: 2 }, Ballot { place: :sales, requests: 1 }])
+  expect rank(history)[..4].map(suspect => (suspect.place, suspect.asked))
+    == [(:sales, 46), (:library, 12), (:legal, 12), (:reception, 0)]
+}
+
+test "the faulty room ranks first, and is named as the driver all day" {
+  place = each(Place.all)
+  var session = Session.with_fault(place, each(Kind.all).typical, 30, 90)
+  for _ in 0..60 {
+    expect rank(session.history)[0].place == place
+    expect situation(session) == :driven_by([place])
+    session.run(10)
+  }
+}
+
+test "nobody is blamed on a sound floor, however many requests are ignored" {
+  var session = Session()
+  session.set_ignored(each(0, 1, 2, 8))
+  for _ in 0..600 {
+    session.run(1)
+    expect situation(session) == :settled
+  }
+}
+
+test "excluding the driver eases the fan, and leaves the room uncomfortable" {
+  var session = Session.with_fault(:studio, :crushed(85), 30, 90)
+  session.set_excluded(:studio, true)
+  expect situation(session) == :easing
+  session.run(90)
+  expect situation(session) == :uncomfortable([:studio])
+  expect rank(session.history)[0] == Suspect { place: :studio, asked: 90 }
+}
