@@ -63,3 +63,8 @@ p { margin: 0 }
   font-size: 0.8rem;
   white-space: normal;
 }
+
+.chart { display: block; width: 100%; fill: none; stroke-width: 2; stroke-linejoin: round }
+.chart :where(text) { fill: var(--faint); font-size: 11.5px }
+.chart .grid-line { stroke: var(--line); stroke-width: 1 }
+.chart .reference { stroke: var(--good); stroke-width: 1.25 }

@@ -1,4 +1,5 @@
 // A ventilation console for a simulated office floor.
+import widgets/tooltips
 import ./console
 import ./views/plan { Plan }
 import ./views/room_panel { RoomPanel }
@@ -11,5 +12,6 @@ view Page() {
       <Plan/>
       <RoomPanel key={console.selected} place={console.selected}/>
     </main>
+    <tooltips.Tooltips/>
   </div>
 }

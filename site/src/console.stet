@@ -1,5 +1,6 @@
 // The page's state, and everything that the trainee can do to it.
 import ./rules/faults { Fault }
+import ./rules/movements { Movement }
 import ./rules/places { Place }
 import ./rules/session { Session }
 
@@ -38,3 +39,9 @@ pub fn select(place: Place) { @selected = place }
 pub fn set_fault(place: Place, fault: Fault?) { @session.set_fault(place, fault) }
 
 pub fn set_excluded(place: Place, is_excluded: Bool) { @session.set_excluded(place, is_excluded) }
+
+// A test takes a few minutes, so it starts the clock.
+pub fn start_trial(movement: Movement, place: Place) {
+  @session.start_trial(movement, place)
+  @is_running = true
+}

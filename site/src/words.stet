@@ -17,3 +17,11 @@ pub table feeling(comfort: Comfort) -> Str {
   :warm        => "Warm"
   :hot         => "Hot"
 }
+
+pub fn energy(watt_hours: Int) -> Text { "{watt_hours.with_commas()} Wh" }
+
+pub fn price(watt_hours: Int) -> Text {
+  if watt_hours < 0 { "saves {energy(-watt_hours)}" } else { "costs {energy(watt_hours)}" }
+}
+
+expect [-3, 0, 1200].map(price) == ["saves 3 Wh", "costs 0 Wh", "costs 1,200 Wh"]

@@ -8,7 +8,7 @@ import ./places { Place }
 const vote_minutes = 120
 
 // This is long enough for a room to recover from a test.
-const movement_minutes = 45
+pub const movement_minutes = 45
 
 // The watt-hours that a room's vote will cost. Two starved rooms would each hide the other's cost,
 // since either could hold the fan up alone, so the others are left out of both runs.

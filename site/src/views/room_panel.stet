@@ -4,6 +4,7 @@ import ../rules/airflow { liters }
 import ../rules/places { Place }
 import ../words
 import ./fault_picker { FaultPicker }
+import ./test_bench { TestBench }
 
 pub view RoomPanel(place: Place) {
   live room = console.floor.room(place)
@@ -35,6 +36,7 @@ pub view RoomPanel(place: Place) {
       "Exclude from the vote"
     </label>
     <FaultPicker place={place}/>
+    <TestBench place={place}/>
   </section>
 }
 

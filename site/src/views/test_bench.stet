@@ -1,0 +1,64 @@
+// The test movements for one room, with their costs and what they've found.
+import ../console
+import ../rules/costs
+import ../rules/findings { Finding }
+import ../rules/movements { Movement }
+import ../rules/places { Place }
+import ../words
+import ./response_curve { ResponseCurve }
+
+table purpose(movement: Movement) -> Str {
+  :close    => "Holds the damper at its minimum for 5 minutes."
+  :open     => "Holds the damper wide open for 5 minutes."
+  :sweep    => "Steps the damper from its minimum to wide open in 10 minutes."
+  :open_all => "Opens every damper on the floor for 5 minutes, and reads all twelve rooms."
+}
+
+table wording(finding: Finding) -> (Str, Str) {
+  :untested      => ("Not tested yet.", "Move the damper, and see whether the air follows the line.")
+  :normal_so_far => ("Normal so far.", "The blade could be stuck just there, so try the other end.")
+  :restricted    => ("Too little air.", "It's the damper or the duct. The other end will tell which.")
+  :stuck         => ("The damper is stuck.", "The air doesn't follow what the damper is told.")
+  :crushed       => ("The duct is crushed.", "The air follows the damper, but levels off too low.")
+  :sound         => ("Damper and duct are sound.", "If the room stays warm, look for a source of heat.")
+}
+
+pub view TestBench(place: Place) {
+  live readings = console.session.readings_of(place)
+  live finding = findings.judge(@readings)
+
+  <div class="part">
+    <h3>"Test its damper"</h3>
+    <div class="choices">
+      for movement in Movement.all { <MovementButton movement={movement} place={place}/> }
+    </div>
+    <p class="hint progress">
+      if console.floor.trial is some(trial) {
+        target = if trial.movement == :open_all { "every room" } else { trial.place.title }
+        "Testing {target}: {trial.minutes_left()} min left."
+      } else {
+        "Prices are the fan's energy over the next {costs.movement_minutes} minutes."
+      }
+    </p>
+    <ResponseCurve readings={@readings} minimum={place.minimum}/>
+    (verdict, reason) = wording(@finding)
+    <p class="finding found-{@finding.name}" role="status"><strong>{verdict}</strong>" {reason}"</p>
+  </div>
+}
+
+view MovementButton(movement: Movement, place: Place) {
+  live trial = console.floor.trial
+
+  <button
+    data-movement={movement.name}
+    data-tip={purpose(movement)}
+    disabled={@trial is not none}
+    class.under-way={@trial?.movement == movement and console.floor.is_under_test(place)}
+    on.click={console.start_trial(movement, place)}
+  >
+    <strong>{movement.title}</strong>
+    if @trial is none {
+      <span class="price">{words.price(costs.of_movement(console.floor, movement, place))}</span>
+    }
+  </button>
+}

@@ -1,0 +1,51 @@
+import test_tabs { css, wait }
+import ../helpers { open_paused, opening_session, shown, tile }
+
+with test_tabs
+
+fn button(movement: Movement) -> Text { css("[data-movement={movement.name}]") }
+
+test "each movement shows its own price, for the chosen room" {
+  tab = open_paused()
+  tab.click(tile(:legal))
+  floor = opening_session().floor
+  expect Movement.all.map(movement => costs.of_movement(floor, movement, :legal)) == [-2, 5, 4, 121]
+  expect shown(tab, ".price") == ["saves 2 Wh", "costs 5 Wh", "costs 4 Wh", "costs 121 Wh"]
+}
+
+test "a sweep starts the clock, and draws a flat line for a stuck damper" {
+  tab = open_paused()
+  expect shown(tab, ".finding strong") == ["Not tested yet."]
+  tab.click(button(:sweep))
+  wait(0.6s)
+  expect shown(tab, ".progress") == ["Testing Boardroom: 9 min left."]
+  expect tab.is_disabled(button(:close))
+  wait(4.5s)
+  expect tab.is_enabled(button(:close))
+  expect shown(tab, ".finding strong") == ["The damper is stuck."]
+
+  // A blade at 25% lets 23% of the air through, which is 25.3 above the axis.
+  expect tab.attribute(css(".measured"), "points")
+    == [117, 132, 162, 192, 222, 252, 282, 312, 342].map(x => "{x},94.7").join(" ")
+}
+
+test "a test stays with its room when another is chosen" {
+  tab = open_paused()
+  tab.click(button(:open))
+  tab.click(tile(:legal))
+  tab.click("Skip an hour")
+  expect shown(tab, ".finding strong") == ["Not tested yet."]
+  tab.click(tile(:boardroom))
+  expect shown(tab, ".finding strong") == ["Too little air."]
+  tab.click("Repair")
+  expect shown(tab, ".finding strong") == ["Not tested yet."]
+}
+
+test "closing an excluded room's damper stops at its minimum" {
+  tab = open_paused()
+  tab.click(tile(:sales))
+  tab.click("Exclude from the vote")
+  tab.click(button(:close))
+  wait(1.1s)
+  expect tab.texts(tile(:sales, ".command")) == ["20%"]
+}
