@@ -3,13 +3,17 @@ import widgets/tooltips
 import ./console
 import ./views/plan { Plan }
 import ./views/room_panel { RoomPanel }
+import ./views/suspect_table { SuspectTable }
 import ./views/top_bar { TopBar }
 
 view Page() {
   <div class="console dark" class.paused={not console.is_running}>
     <TopBar/>
     <main>
-      <Plan/>
+      <div class="column">
+        <Plan/>
+        <SuspectTable/>
+      </div>
       <RoomPanel key={console.selected} place={console.selected}/>
     </main>
     <tooltips.Tooltips/>

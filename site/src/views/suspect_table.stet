@@ -1,0 +1,84 @@
+// The ranked suspects, with what each one's vote costs.
+import fields
+import extra/data_table { column }
+import ../console
+import ../rules/costs
+import ../rules/places { Place }
+import ../rules/suspects { ranking_minutes }
+import ../words
+
+pub data Entry { rank: Int, place: Place, asked: Int }
+pub Entry is fields.Fields
+
+// An excluded room stays listed even when it's quiet, so that it isn't forgotten.
+fn entries() -> List<Entry> {
+  var listed = List<Entry>()
+  for suspect in suspects.rank(console.session.history) {
+    if suspect.asked == 0 and not console.floor.is_excluded(suspect.place) { continue }
+    listed.push(Entry { rank: listed.size + 1, place: suspect.place, asked: suspect.asked })
+  }
+
+  listed
+}
+
+pub view SuspectTable() {
+  live columns = [
+    column("place", "Room", sortable: false),
+    column("asked", "Requests", sortable: false),
+    column("comfort", "Feels", has_data: false),
+    column("cost", "Vote costs", numeric: true, has_data: false),
+  ]
+  live table = data_table.table(entries(), entry => entry.place.name, @columns)
+
+  <section class="panel suspects">
+    <header>
+      <h2>"Suspects"</h2>
+      <p class="hint">"Ranked by requests in the last {ranking_minutes} minutes"</p>
+    </header>
+    <data_table.Table
+      table={@table}
+      label="Suspects"
+      empty="No room has asked for pressure lately."
+    >
+      view cell(entry, field) { <Cell entry={entry} field={field}/> }
+    </data_table.Table>
+    <p class="hint">
+      "A vote's cost is the fan energy that counting it adds over the next two hours, with any "
+      "other starved room left out."
+    </p>
+  </section>
+}
+
+view Cell(entry: Entry, field: Str) {
+  place = entry.place
+
+  match field {
+    "place" => {
+      <button
+        class="link"
+        aria-current={console.selected == place}
+        on.click={console.select(place)}
+      >
+        "{entry.rank}. {place.title}"
+      </button>
+      if console.floor.is_excluded(place) { " " <span class="badge">"No vote"</span> }
+    }
+    "asked" => {
+      <span class="bar">
+        <span style.width="{entry.asked * 100 / (3 * ranking_minutes)}%"></span>
+      </span>
+      <span class="asked">"{entry.asked}"</span>
+    }
+    "comfort" => {
+      room = console.floor.room(place)
+      <span class="feels comfort-{room.comfort().name}">
+        "{room.temperature.to_fixed(1)}°"
+        if room.comfort() != :comfortable { " {words.feeling(room.comfort())}" }
+      </span>
+    }
+    else => {
+      starved = suspects.starved(console.session.history)
+      <strong>{words.energy(costs.of_vote(console.floor, place, starved))}</strong>
+    }
+  }
+}
