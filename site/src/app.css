@@ -2,3 +2,5 @@
 
 main { display: grid; grid-template-columns: minmax(0, 1fr) 390px; gap: 14px; align-items: start }
 .column { display: grid; grid-template-columns: minmax(0, 1fr); gap: 14px }
+
+.summary { display: grid; grid-template-columns: minmax(0, 1fr) 470px; gap: 4px 20px; align-items: start }

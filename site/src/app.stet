@@ -3,18 +3,24 @@ import widgets/tooltips
 import ./console
 import ./views/plan { Plan }
 import ./views/room_panel { RoomPanel }
+import ./views/summary { Figures, Headline }
 import ./views/suspect_table { SuspectTable }
 import ./views/top_bar { TopBar }
+import ./views/vote_panel { VotePanel }
 
 view Page() {
   <div class="console dark" class.paused={not console.is_running}>
     <TopBar/>
     <main>
       <div class="column">
+        <div class="summary"><Headline/><Figures/></div>
         <Plan/>
         <SuspectTable/>
       </div>
-      <RoomPanel key={console.selected} place={console.selected}/>
+      <div class="column">
+        <RoomPanel key={console.selected} place={console.selected}/>
+        <VotePanel/>
+      </div>
     </main>
     <tooltips.Tooltips/>
   </div>

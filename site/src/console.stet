@@ -1,4 +1,5 @@
 // The page's state, and everything that the trainee can do to it.
+import ./rules/controller { Ignored }
 import ./rules/faults { Fault }
 import ./rules/movements { Movement }
 import ./rules/places { Place }
@@ -37,6 +38,8 @@ pub fn skip_hour() { @session.run(60) }
 pub fn select(place: Place) { @selected = place }
 
 pub fn set_fault(place: Place, fault: Fault?) { @session.set_fault(place, fault) }
+
+pub fn set_ignored(count: Ignored) { @session.set_ignored(count) }
 
 pub fn set_excluded(place: Place, is_excluded: Bool) { @session.set_excluded(place, is_excluded) }
 

@@ -1,4 +1,5 @@
 // How the page words its numbers and states.
+import ./rules/places { Place }
 import ./rules/room { Comfort, minutes_a_day, opening_hour }
 
 pub fn time_of_day(minute: Int) -> Text {
@@ -17,6 +18,18 @@ pub table feeling(comfort: Comfort) -> Str {
   :warm        => "Warm"
   :hot         => "Hot"
 }
+
+// The start of a sentence about some rooms.
+pub fn subject(places: [Place]) -> Text {
+  match places {
+    [only] => "{only.title} is"
+    [first, second] => "{first.title} and {second.title} are"
+    else => "{places.size} rooms are"
+  }
+}
+
+expect subject([:legal, :sales]) == "Legal and Sales are"
+expect subject([:legal, :sales, :studio]) == "3 rooms are"
 
 pub fn energy(watt_hours: Int) -> Text { "{watt_hours.with_commas()} Wh" }
 

@@ -1,0 +1,33 @@
+import test_tabs
+import ../helpers { open_paused, opening_session, shown }
+
+with test_tabs
+
+test "the headline follows a fault from its vote to its repair" {
+  tab = open_paused()
+  expect shown(tab, ".headline h2") == ["Boardroom is driving the fan"]
+  tab.click("Exclude from the vote")
+  expect shown(tab, ".headline h2") == ["The fan is easing down"]
+  tab.click("Skip an hour")
+  expect shown(tab, ".headline h2") == ["Boardroom is uncomfortable"]
+  tab.click("Repair")
+  tab.click("Exclude from the vote")
+  for _ in 0..2 { tab.click("Skip an hour") }
+  expect shown(tab, ".headline h2") == ["Every room is comfortable"]
+}
+
+test "the figures give the fan's power, its waste and where its air goes" {
+  session = opening_session()
+  wasted = (F64(session.wasted_watt_minutes) / 60.0).to_fixed(0)
+
+  // The filter takes 102 Pa, and 1.414 * (400 + 102) / 0.6 is 1,183. Ten joints at about 365 Pa
+  // leak 9.6 L/s each.
+  expect shown(open_paused(), ".figures dd") == [
+    "1,183 W",
+    "sound floor {session.twin.air.fan_watts()} W",
+    "{wasted} Wh",
+    "against a sound floor",
+    "1,414 L/s",
+    "rooms 1,318 + leaks 96",
+  ]
+}

@@ -1,0 +1,9 @@
+.tally { color: var(--faint) }
+.tokens { display: flex; flex-wrap: wrap; align-items: center; gap: 5px }
+.token { width: 24px; height: 22px; background: var(--line); clip-path: polygon(50% 0, 100% 100%, 0 100%) }
+.ignored { background: var(--faint) }
+.heard { background: var(--warm) }
+.threshold { height: 32px; margin: 0 3px; border-left: 2px dashed var(--faint) }
+.outcome { color: var(--air); font-weight: 600 }
+.outcome.raising { color: var(--warm) }
+label { grid-template-columns: auto 1fr; align-items: center; gap: 16px }
