@@ -4,3 +4,4 @@ main { display: grid; grid-template-columns: minmax(0, 1fr) 390px; gap: 14px; al
 .column { display: grid; grid-template-columns: minmax(0, 1fr); gap: 14px }
 
 .summary { display: grid; grid-template-columns: minmax(0, 1fr) 470px; gap: 4px 20px; align-items: start }
+.evidence { display: grid; grid-template-columns: repeat(auto-fit, minmax(min(470px, 100%), 1fr)); gap: 14px }

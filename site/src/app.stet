@@ -6,6 +6,7 @@ import ./views/room_panel { RoomPanel }
 import ./views/summary { Figures, Headline }
 import ./views/suspect_table { SuspectTable }
 import ./views/top_bar { TopBar }
+import ./views/trend { Trend }
 import ./views/vote_panel { VotePanel }
 
 view Page() {
@@ -15,7 +16,7 @@ view Page() {
       <div class="column">
         <div class="summary"><Headline/><Figures/></div>
         <Plan/>
-        <SuspectTable/>
+        <div class="evidence"><SuspectTable/><Trend/></div>
       </div>
       <div class="column">
         <RoomPanel key={console.selected} place={console.selected}/>
