@@ -15,6 +15,7 @@ pub data Sample {
   pressure: Int,
   twin_pressure: Int,
   ballots: List<Ballot> = [],
+  commands: List<Int> = [],
   counted: Int = 0,
   ignored: Int = 0,
 }
@@ -40,7 +41,8 @@ pub type Session {
 pub fn Session.new() -> Session {
   start = Floor()
   pressure = start.controller.pressure
-  first = Sample { minute: 0, pressure, twin_pressure: pressure }
+  commands = start.rooms.map(room => Int(room.command))
+  first = Sample { minute: 0, pressure, twin_pressure: pressure, commands }
   Session { floor: start, twin: start, history: [first] }
 }
 
@@ -78,6 +80,7 @@ fn Session.advance(edit self) {
     pressure: @floor.controller.pressure,
     twin_pressure: @twin.controller.pressure,
     ballots,
+    commands: @floor.rooms.map(room => Int(room.command)),
     counted,
     ignored,
   })

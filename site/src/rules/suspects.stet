@@ -4,29 +4,33 @@ import ./session { Sample, Session }
 
 pub const ranking_minutes = 30
 
-// `asked` is the sum of a room's requests at each recent vote.
-pub data Suspect { place: Place, asked: Int }
+// `asked` is the sum of a room's requests at each recent vote, and `opening` is the average of what
+// its damper was told.
+pub data Suspect { place: Place, asked: Int, opening: Int }
 
 fn latest(history: [Sample], minutes: Size) -> [Sample] {
   history[max(history.size - minutes, 0)..]
 }
 
-fn asked_by(place: Place, samples: [Sample]) -> Int {
-  samples.sum(sample => sample.requests_from(place))
+fn record_of(place: Place, samples: [Sample]) -> Suspect {
+  Suspect {
+    place,
+    asked: samples.sum(sample => sample.requests_from(place)),
+    opening: samples.sum(sample => sample.commands[Int(place)]) / max(samples.size, 1),
+  }
 }
 
+// Of two rooms that have asked equally, the one that's wider open is nearer to running short.
 pub fn rank(history: [Sample]) -> List<Suspect> {
   spec recent = latest(history, ranking_minutes)
-  claim is_permutation(result, Place.all.map(place => Suspect {
-    place,
-    asked: asked_by(place, recent),
-  }))
-
-  claim every i in 1..result.size { result[i - 1].asked >= result[i].asked }
+  claim is_permutation(result, Place.all.map(place => record_of(place, recent)))
+  claim every i in 1..result.size {
+    (result[i - 1].asked, result[i - 1].opening) >= (result[i].asked, result[i].opening)
+  }
 
   samples = latest(history, ranking_minutes)
-  var suspects = Place.all.map(place => Suspect { place, asked: asked_by(place, samples) })
-  suspects.sort_by(suspect => -suspect.asked)
+  var suspects = Place.all.map(place => record_of(place, samples))
+  suspects.sort_by(suspect => (-suspect.asked, -suspect.opening))
   suspects
 }
 

@@ -2,15 +2,16 @@ import ./controller { Ballot }
 import ./faults { Kind }
 
 fn votes(count: Size, ballots: List<Ballot>) -> List<Sample> {
-  List.filled(count, Sample { minute: 0, pressure: 100, twin_pressure: 100, ballots })
+  commands = [40, 41, 42, 43, 44, 90, 46, 47, 48, 49, 50, 51]
+  List.filled(count, Sample { minute: 0, pressure: 100, twin_pressure: 100, ballots, commands })
 }
 
-test "the ranking adds up the last thirty votes, and a tie keeps the floor's order" {
+test "the ranking adds up the last thirty votes, and a tie goes to the wider damper" {
   history = votes(20, [Ballot { place: :legal, requests: 3 }])
     + votes(20, [Ballot { place: :sales, requests: 2 }])
     + votes(6, [Ballot { place: :library, requests: 2 }, Ballot { place: :sales, requests: 1 }])
   expect rank(history)[..4].map(suspect => (suspect.place, suspect.asked))
-    == [(:sales, 46), (:library, 12), (:legal, 12), (:reception, 0)]
+    == [(:sales, 46), (:legal, 12), (:library, 12), (:studio, 0)]
 }
 
 test "the faulty room ranks first, and is named as the driver all day" {
@@ -38,5 +39,5 @@ test "excluding the driver eases the fan, and leaves the room uncomfortable" {
   expect situation(session) == :easing
   session.run(90)
   expect situation(session) == :uncomfortable([:studio])
-  expect rank(session.history)[0] == Suspect { place: :studio, asked: 90 }
+  expect rank(session.history)[0] == Suspect { place: :studio, asked: 90, opening: 100 }
 }

@@ -4,18 +4,22 @@ import extra/data_table { column }
 import ../console
 import ../rules/costs
 import ../rules/places { Place }
-import ../rules/suspects { ranking_minutes }
+import ../rules/suspects { Suspect, ranking_minutes }
 import ../words
 
-pub data Entry { rank: Int, place: Place, asked: Int }
+const fewest_rows = 6
+
+pub data Entry { rank: Int, place: Place, asked: Int, opening: Int }
 pub Entry is fields.Fields
 
 // An excluded room stays listed even when it's quiet, so that it isn't forgotten.
 fn entries() -> List<Entry> {
   var listed = List<Entry>()
-  for suspect in suspects.rank(console.session.history) {
-    if suspect.asked == 0 and not console.floor.is_excluded(suspect.place) { continue }
-    listed.push(Entry { rank: listed.size + 1, place: suspect.place, asked: suspect.asked })
+  for i, suspect in suspects.rank(console.session.history) {
+    Suspect { place, asked, opening } = suspect
+    if i < fewest_rows or asked > 0 or console.floor.is_excluded(place) {
+      listed.push(Entry { rank: i + 1, place, asked, opening })
+    }
   }
 
   listed
@@ -25,6 +29,7 @@ pub view SuspectTable() {
   live columns = [
     column("place", "Room", sortable: false),
     column("asked", "Requests", sortable: false),
+    column("opening", "Damper", sortable: false),
     column("comfort", "Feels", has_data: false),
     column("cost", "Vote costs", numeric: true, has_data: false),
   ]
@@ -33,13 +38,9 @@ pub view SuspectTable() {
   <section class="panel suspects">
     <header>
       <h2>"Suspects"</h2>
-      <p class="hint">"Ranked by requests in the last {ranking_minutes} minutes"</p>
+      <p class="hint">"By requests, then damper, over the last {ranking_minutes} minutes"</p>
     </header>
-    <data_table.Table
-      table={@table}
-      label="Suspects"
-      empty="No room has asked for pressure lately."
-    >
+    <data_table.Table table={@table} label="Suspects" cards={false}>
       view cell(entry, field) { <Cell entry={entry} field={field}/> }
     </data_table.Table>
     <p class="hint">
@@ -69,6 +70,7 @@ view Cell(entry: Entry, field: Str) {
       </span>
       <span class="asked">"{entry.asked}"</span>
     }
+    "opening" => "{entry.opening}%"
     "comfort" => {
       room = console.floor.room(place)
       <span class="feels comfort-{room.comfort().name}">

@@ -1,33 +1,40 @@
-import test_tabs { css }
+import test_tabs
 import ../helpers { open_paused, opening_session, shown, tile }
 
 with test_tabs
 
-test "the faulty room is listed with its requests, its discomfort and its cost" {
+const first_row = ".suspects tbody tr:first-child > *"
+const names = ".suspects tbody button"
+
+test "the faulty room is first, with its requests, its discomfort and its cost" {
   tab = open_paused()
-  cost = costs.of_vote(opening_session().floor, :boardroom, []).with_commas()
-  expect shown(tab, ".suspects tbody tr > *") == ["1. Boardroom", "90", "27.2° Hot", "{cost} Wh"]
+  cost = "{costs.of_vote(opening_session().floor, :boardroom, []).with_commas()} Wh"
+  expect shown(tab, first_row) == ["1. Boardroom", "90", "100%", "27.2° Hot", cost]
   tab.click("Exclude from the vote")
-  expect shown(tab, ".suspects tbody tr > *")
-    == ["1. Boardroom No vote", "90", "27.2° Hot", "{cost} Wh"]
+  expect shown(tab, first_row) == ["1. Boardroom No vote", "90", "100%", "27.2° Hot", cost]
 }
 
-test "a milder fault ranks second, and its row chooses the room" {
+test "a milder fault ranks second, at a cost of its own, and its row chooses the room" {
   tab = open_paused()
-  tab.click(tile(:accounts))
+  tab.click(tile(:library))
   tab.click("Add a heater")
   tab.click(tile(:legal))
   tab.click("Skip an hour")
-  expect shown(tab, ".suspects tbody button") == ["1. Boardroom", "2. Accounts"]
-  tab.click("2. Accounts")
-  expect shown(tab, ".room-panel h2") == ["Accounts"]
+  expect shown(tab, names)[..2] == ["1. Boardroom", "2. Library"]
+
+  var session = opening_session()
+  session.set_fault(:library, :heater(2500))
+  session.run(60)
+  cost = costs.of_vote(session.floor, :library, [:boardroom])
+  expect cost > 300 and shown(tab, ".suspects strong")[1] == "{cost} Wh"
+  tab.click("2. Library")
+  expect shown(tab, ".room-panel h2") == ["Library"]
 }
 
-test "a repaired room leaves the list, unless it's still excluded" {
+test "a quiet room is listed for as long as it's excluded" {
   tab = open_paused()
-  tab.click("Repair")
-  tab.click("Skip an hour")
-  expect tab.is_visible("No room has asked for pressure lately.")
+  expect shown(tab, names).size == 6
+  tab.click(tile(:print_room))
   tab.click("Exclude from the vote")
-  expect shown(tab, ".suspects tbody button") == ["1. Boardroom"]
+  expect shown(tab, names)[6..] == ["12. Print room"]
 }
