@@ -1,0 +1,53 @@
+// An exercise in which the trainee has to name a fault that the page has hidden.
+import random
+import ./faults { Fault, Kind }
+import ./places { Place }
+import ./session { Session }
+
+pub data Call { place: Place, kind: Kind }
+
+pub type Mystery {
+  pub readonly place: Place,
+  pub readonly fault: Fault,
+  pub readonly wrong_calls: List<Call> = [],
+}
+  // The right answer is never held against the trainee.
+  claim not @wrong_calls.has(Call { place: @place, kind: @fault.kind() })
+
+// The trainee is called in at this minute, when the fault has had time to show.
+pub const start_minute = 150
+const fault_minute = 60
+
+pub fn Mystery.new(seed: Int) -> Mystery {
+  var rng = random.new(seed)
+  place = Place.all[rng.below(Place.all.size)]
+  faults = hidden_faults(place)
+  Mystery { place, fault: faults[rng.below(faults.size)] }
+}
+
+// Each is bad enough to drive the fan. The dampers and the ducts let about as much air through as
+// each other, so only a test can tell them apart.
+fn hidden_faults(place: Place) -> List<Fault> {
+  [
+    :stuck(25),
+    :stuck(30),
+    :crushed(80),
+    :crushed(85),
+    :heater(place.rated * 9),
+    :heater(place.rated * 11),
+  ]
+}
+
+pub fn Mystery.session(self) -> Session {
+  Session.with_fault(@place, @fault, fault_minute, start_minute - fault_minute)
+}
+
+// Returns whether the call is right. The same mistake counts only once.
+pub fn Mystery.judge(edit self, call: Call) -> Bool {
+  claim result == (call.place == @place and call.kind == @fault.kind())
+  claim result or @wrong_calls.has(call)
+
+  if call.place == @place and call.kind == @fault.kind() { return true }
+  if not @wrong_calls.has(call) { @wrong_calls.push(call) }
+  false
+}
