@@ -1,6 +1,7 @@
 // A ventilation console for a simulated office floor.
 import widgets/tooltips
 import ./console
+import ./views/diagnosis { DebriefDialog }
 import ./views/plan { Plan }
 import ./views/room_panel { RoomPanel }
 import ./views/summary { Figures, Headline }
@@ -23,6 +24,7 @@ view Page() {
         <VotePanel/>
       </div>
     </main>
+    if console.debrief is some(debrief) { <DebriefDialog debrief={debrief}/> }
     <tooltips.Tooltips/>
   </div>
 }

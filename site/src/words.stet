@@ -1,4 +1,5 @@
 // How the page words its numbers and states.
+import ./rules/faults { Fault }
 import ./rules/places { Place }
 import ./rules/room { Comfort, minutes_a_day, opening_hour }
 
@@ -38,3 +39,11 @@ pub fn price(watt_hours: Int) -> Text {
 }
 
 expect [-3, 0, 1200].map(price) == ["saves 3 Wh", "costs 0 Wh", "costs 1,200 Wh"]
+
+pub fn fault(found: Fault) -> Text {
+  match found {
+    :stuck(opening) => "a damper stuck {opening}% open"
+    :crushed(lost) => "a duct crushed by {lost}%"
+    :heater(watts) => "a {watts.with_commas()} W heater"
+  }
+}

@@ -35,7 +35,7 @@ fn runs_of(air: Air) -> List<Run> {
 // A duct is drawn as wide as the air in it, so the widths at a fork add up as the air does.
 fn Run.width(self) -> F64 { (F64(@flow) / 50_000.0).round_to(1) }
 
-pub view Ductwork(floor: Floor) {
+pub view Ductwork(floor: Floor, hides_faults: Bool) {
   live runs = runs_of(floor.air)
 
   <g class="ductwork" aria-hidden="true">
@@ -49,7 +49,8 @@ pub view Ductwork(floor: Floor) {
       <path class="motion" d={run.path} stroke-width={run.width()}/>
     }
     for room in floor.rooms key room.place {
-      <Outlet place={room.place} opening={room.opening()} flow={floor.flow_to(room.place)}/>
+      opening = if hides_faults { room.command } else { room.opening() }
+      <Outlet place={room.place} opening={opening} flow={floor.flow_to(room.place)}/>
     }
     <Fan pressure={floor.controller.pressure} flow={floor.air.flow.fan}/>
   </g>

@@ -3,6 +3,7 @@ import ../console
 import ../rules/airflow { liters }
 import ../rules/places { Place }
 import ../words
+import ./diagnosis { Diagnosis }
 import ./fault_picker { FaultPicker }
 import ./test_bench { TestBench }
 
@@ -35,7 +36,11 @@ pub view RoomPanel(place: Place) {
       />
       "Exclude from the vote"
     </label>
-    <FaultPicker place={place}/>
+    if console.mystery is some(mystery) {
+      <Diagnosis place={place} wrong_calls={mystery.wrong_calls}/>
+    } else {
+      <FaultPicker place={place}/>
+    }
     <TestBench place={place}/>
   </section>
 }

@@ -37,7 +37,11 @@ pub view Headline() {
 
   <hgroup class="headline {tone(@situation)}">
     <h2 aria-live="polite">{headline(@situation)}</h2>
-    <p>{advice(@situation)}</p>
+    if console.mystery is none {
+      <p>{advice(@situation)}</p>
+    } else {
+      <p>"One room has a hidden fault. Choose a suspect, test its damper, and name the cause."</p>
+    }
   </hgroup>
 }
 

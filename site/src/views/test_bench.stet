@@ -48,17 +48,20 @@ pub view TestBench(place: Place) {
 
 view MovementButton(movement: Movement, place: Place) {
   live trial = console.floor.trial
+  live is_under_way = @trial?.movement == movement and console.floor.is_under_test(place)
 
   <button
     data-movement={movement.name}
     data-tip={purpose(movement)}
     disabled={@trial is not none}
-    class.under-way={@trial?.movement == movement and console.floor.is_under_test(place)}
+    class.under-way={@is_under_way}
     on.click={console.start_trial(movement, place)}
   >
     <strong>{movement.title}</strong>
     if @trial is none {
       <span class="price">{words.price(costs.of_movement(console.floor, movement, place))}</span>
+    } else if @is_under_way and console.test_costs.last() is some(quoted) {
+      <span class="price">{words.price(quoted)}</span>
     }
   </button>
 }

@@ -19,7 +19,7 @@ test "a sweep starts the clock, and draws a flat line for a stuck damper" {
   tab.click(button(:sweep))
   wait(0.6s)
   expect shown(tab, ".progress") == ["Testing Boardroom: 9 min left."]
-  expect tab.is_disabled(button(:close))
+  expect tab.is_disabled(button(:close)) and shown(tab, ".price") == ["saves 8 Wh"]
   wait(4.5s)
   expect tab.is_enabled(button(:close))
   expect shown(tab, ".finding strong") == ["The damper is stuck."]

@@ -7,6 +7,18 @@ pub view TopBar() {
   <header>
     <h1><Icon name={icons.fan}/>"The Room Driving the Fan"</h1>
     <ClockControls/>
+    <div class="row">
+      <button data-tip="Start a new day with no faults." on.click={console.start_sound()}>
+        <Icon name={icons.rotate_ccw}/>"Start over"
+      </button>
+      <button
+        class="primary"
+        data-tip="Start a new day with a hidden fault for you to name."
+        on.click={console.start_mystery()}
+      >
+        <Icon name={icons.search}/>"Mystery fault"
+      </button>
+    </div>
   </header>
 }
 

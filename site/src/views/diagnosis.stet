@@ -1,0 +1,60 @@
+// Naming a mystery's fault, and hearing how it went.
+import icons { Icon }
+import widgets/dialog
+import ../console { Debrief }
+import ../rules/faults { Kind }
+import ../rules/mystery { Call }
+import ../rules/places { Place }
+import ../words
+import ./fault_picker { icon_of }
+
+pub view Diagnosis(place: Place, wrong_calls: List<Call>) {
+  <div class="part">
+    <h3>"What's wrong with this room?"</h3>
+    <div class="choices">
+      for kind in Kind.all {
+        call = Call { place, kind }
+        <button disabled={wrong_calls.has(call)} on.click={console.make_call(call)}>
+          <Icon name={icon_of(kind)}/>{kind.title}
+        </button>
+      }
+    </div>
+    <div class="row">
+      <p class="miss" role="status">
+        if wrong_calls.last() is some(call) {
+          "No {call.kind.title.lower_ascii()} in {call.place.title}."
+        }
+      </p>
+      <button class="small ghost end" on.click={console.give_up()}>"Give up"</button>
+    </div>
+  </div>
+}
+
+table telltale(kind: Kind) -> Str {
+  :stuck   => "A stuck damper passes the same air whatever it's told, so a sweep draws a flat line."
+  :crushed => "Behind a crushed duct the air still follows the damper, but it levels off far too low."
+  :heater  => "With a heater the damper and duct pass every test, and the room is warm on plenty of air."
+}
+
+pub view DebriefDialog(debrief: Debrief) {
+  (place, fault) = (debrief.mystery.place, debrief.mystery.fault)
+
+  <dialog.Dialog aria-label="How it went" on.close={console.close_debrief()}>
+    <div class="stack debrief">
+      <h2 class.solved={debrief.is_solved}>
+        if debrief.is_solved { "Found and repaired" } else { "Here's what it was" }
+      </h2>
+      <p><strong>"{place.title} had {words.fault(fault)}."</strong>" {telltale(fault.kind())}"</p>
+      <dl>
+        <div><dt>"Minutes"</dt><dd>"{debrief.minutes}"</dd></div>
+        <div><dt>"Wrong calls"</dt><dd>"{debrief.mystery.wrong_calls.size}"</dd></div>
+        <div><dt>"Tests"</dt><dd>"{debrief.test_costs.size}"</dd></div>
+        <div><dt>"Their price"</dt><dd>{words.energy(debrief.test_costs.sum())}</dd></div>
+      </dl>
+      <div class="row">
+        <button class="end" on.click={console.close_debrief()}>"Back to the floor"</button>
+        <button class="primary" on.click={console.start_mystery()}>"Another mystery"</button>
+      </div>
+    </div>
+  </dialog.Dialog>
+}

@@ -1,0 +1,74 @@
+import test_tabs { BrowserTab, css, wait }
+import ../helpers { open_paused, shown }
+
+with test_tabs
+
+fn choose_top_suspect(tab: BrowserTab) { tab.click(css(".suspects tbody tr:first-child button")) }
+
+// Sweeps the chosen room, and returns the cause that the finding points to.
+fn sweep(tab: BrowserTab) -> Str {
+  tab.click(css("[data-movement=sweep]"))
+  wait(5.1s)
+  match shown(tab, ".finding strong")[0] {
+    "The damper is stuck." => "Stuck damper"
+    "The duct is crushed." => "Crushed duct"
+    else => "Heater"
+  }
+}
+
+test "the ranking and a sweep solve a mystery of each kind, and the plan gives nothing away" {
+  set_time_limit(120s)
+  tab = open_paused()
+  tab.click("Mystery fault")
+  var causes = Set<Text>()
+  while causes.size < 3 {
+    choose_top_suspect(tab)
+    room = tab.attribute(css(".room[aria-pressed=true]"), "data-room") else ""
+    blade = tab.attribute(css("[data-outlet={room}] .blade"), "style") else ""
+    expect blade.contains("90deg") and tab.count(css(".fault, .severity")) == 0
+
+    cause = sweep(tab)
+    causes.add(cause)
+    tab.click(cause)
+    expect shown(tab, ".debrief h2") == ["Found and repaired"]
+    tab.click("Another mystery")
+  }
+}
+
+test "the debrief counts only this mystery's time, mistakes and tests" {
+  tab = open_paused()
+  tab.click(css("[data-movement=open_all]"))
+  tab.click("Mystery fault")
+  choose_top_suspect(tab)
+  price = shown(tab, "[data-movement=sweep] .price")[0].replace("saves ", "-").replace("costs ", "")
+  cause = sweep(tab)
+  mistake = if cause == "Heater" { "Crushed duct" } else { "Heater" }
+  tab.click(mistake)
+  expect tab.is_disabled(mistake)
+  expect shown(tab, ".miss") == ["No {mistake.lower_ascii()} in {shown(tab, ".room-panel h2")[0]}."]
+  tab.click(cause)
+  wait(3s)
+  expect shown(tab, ".debrief dd") == ["10", "1", "1", price]
+  tab.click("Back to the floor")
+  expect shown(tab, ".clock") == ["Day 1 10:40"] and tab.count(css(".fault")) == 0
+}
+
+test "giving up shows the fault, and leaves it to be repaired" {
+  tab = open_paused()
+  tab.click("Mystery fault")
+  tab.click("Give up")
+  expect shown(tab, ".debrief h2") == ["Here's what it was"]
+  tab.press("escape")
+  expect tab.count(css(".room[aria-pressed=true] .fault")) == 1 and tab.is_visible("Repair")
+}
+
+test "starting over drops the mystery, the running test and the settings" {
+  tab = open_paused()
+  tab.click("Mystery fault")
+  tab.click("Exclude from the vote")
+  tab.type("Requests to ignore", "5")
+  tab.click(css("[data-movement=sweep]"))
+  tab.click("Start over")
+  expect shown(tab, ".clock") == ["Day 1 8:00"] and tab.value("Requests to ignore") == "1"
+  expect tab.count(css(".no-vote, .under-way, .fault")) == 0 and tab.is_visible("Break this room")
+}
