@@ -1,7 +1,9 @@
 // A ventilation console for a simulated office floor.
+import widgets/shortcuts
 import widgets/tooltips
 import ./console
 import ./views/diagnosis { DebriefDialog }
+import ./views/help { Help, Shortcut, commands }
 import ./views/plan { Plan }
 import ./views/room_panel { RoomPanel }
 import ./views/summary { Figures, Headline }
@@ -11,8 +13,24 @@ import ./views/trend { Trend }
 import ./views/vote_panel { VotePanel }
 
 view Page() {
-  <div class="console dark" class.paused={not console.is_running}>
-    <TopBar/>
+  var listener = shortcuts.Listener()
+  var shows_help = false
+
+  fn run(shortcut: Shortcut) {
+    match shortcut {
+      :pause => console.toggle_running()
+      :skip_hour => console.skip_hour()
+      :exclude => console.toggle_excluded(console.selected)
+      :help => @shows_help = true
+    }
+  }
+
+  <div
+    class="console dark"
+    class.paused={not console.is_running}
+    on.keydown={if @listener.press(event, commands) is some(shortcut) { run(shortcut) }}
+  >
+    <TopBar on.help={@shows_help = true}/>
     <main>
       <div class="column">
         <div class="summary"><Headline/><Figures/></div>
@@ -25,6 +43,7 @@ view Page() {
       </div>
     </main>
     if console.debrief is some(debrief) { <DebriefDialog debrief={debrief}/> }
+    if @shows_help { <Help on.close={@shows_help = false}/> }
     <tooltips.Tooltips/>
   </div>
 }

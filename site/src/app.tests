@@ -30,3 +30,21 @@ test "the clock waits while the tab is hidden" {
   tab.show()
   expect shown(tab, ".clock") == ["Day 1 11:00"]
 }
+
+test "the keys do what the guide says" {
+  tab = open_tab("/")
+  for key in ["p", "x", "h"] { tab.press(key) }
+  wait(2s)
+  expect shown(tab, ".clock") == ["Day 1 12:00"] and shown(tab, ".fan .reading") == ["160 Pa"]
+  tab.press("?")
+  expect tab.is_visible("Trim and respond")
+  tab.click("Got it")
+  expect not tab.is_visible("Trim and respond")
+}
+
+test "clicking at random never breaks the page" {
+  set_time_limit(120s)
+  tab = open_tab("/")
+  tab.run_random_steps(80)
+  expect tab.count(css(".room")) == 12
+}

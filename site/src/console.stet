@@ -51,7 +51,7 @@ pub fn set_fault(place: Place, fault: Fault?) { @session.set_fault(place, fault)
 
 pub fn set_ignored(count: Ignored) { @session.set_ignored(count) }
 
-pub fn set_excluded(place: Place, is_excluded: Bool) { @session.set_excluded(place, is_excluded) }
+pub fn toggle_excluded(place: Place) { @session.set_excluded(place, not @floor.is_excluded(place)) }
 
 // A test takes a few minutes, so it starts the clock.
 pub fn start_trial(movement: Movement, place: Place) {

@@ -32,7 +32,7 @@ pub view RoomPanel(place: Place) {
         type="checkbox"
         role="switch"
         checked={console.floor.is_excluded(place)}
-        on.change={console.set_excluded(place, checked)}
+        on.change={console.toggle_excluded(place)}
       />
       "Exclude from the vote"
     </label>

@@ -1,9 +1,9 @@
-// The title, and the controls for the clock.
+// The title, the controls for the clock, and the ways to begin again.
 import icons { Icon }
 import ../console { Speed }
 import ../words
 
-pub view TopBar() {
+pub view TopBar(on.help) {
   <header>
     <h1><Icon name={icons.fan}/>"The Room Driving the Fan"</h1>
     <ClockControls/>
@@ -17,6 +17,9 @@ pub view TopBar() {
         on.click={console.start_mystery()}
       >
         <Icon name={icons.search}/>"Mystery fault"
+      </button>
+      <button class="icon" aria-label="How it works" data-tip="How it works" on.click={on.help()}>
+        <Icon name={icons.info}/>
       </button>
     </div>
   </header>
