@@ -20,9 +20,15 @@
 }
 
 html, body { background: var(--ground); color: var(--ink); font-variant-numeric: tabular-nums }
+dialog { background: var(--panel) }
 h2 { font-size: 1.05rem; margin: 0 }
 h3 { font-size: 0.9rem; margin: 0 }
 p { margin: 0 }
+
+/* The look's buttons are gray, which is muddy on these blues. */
+:where(button:not(.primary, .link, .ghost), .segmented) { background: #1d2c43 }
+:where(button:not(.primary, .link, :disabled):hover) { background: #293d5b }
+.segmented [aria-pressed="true"] { background: #38527a }
 
 .panel {
   display: flex;

@@ -48,3 +48,11 @@ test "clicking at random never breaks the page" {
   tab.run_random_steps(80)
   expect tab.count(css(".room")) == 12
 }
+
+test "the page fits a phone, a tablet and a laptop" {
+  tab = open_paused()
+  for width in [360, 800, 1120, 1440] {
+    tab.resize(width, 800)
+    expect not tab.overflows_horizontally(css("html"))
+  }
+}

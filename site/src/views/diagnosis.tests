@@ -24,8 +24,8 @@ test "the ranking and a sweep solve a mystery of each kind, and the plan gives n
   while causes.size < 3 {
     choose_top_suspect(tab)
     room = tab.attribute(css(".room[aria-pressed=true]"), "data-room") else ""
-    blade = tab.attribute(css("[data-outlet={room}] .blade"), "style") else ""
-    expect blade.contains("90deg") and tab.count(css(".fault, .severity")) == 0
+    blade = tab.attribute(css("[data-outlet={room}] .blade"), "transform")
+    expect blade == "rotate(90)" and tab.count(css(".fault, .severity")) == 0
 
     cause = sweep(tab)
     causes.add(cause)

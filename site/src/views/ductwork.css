@@ -4,7 +4,7 @@
 .motion { stroke: var(--air); stroke-dasharray: 3 13; animation: blow 0.6s linear infinite }
 .diffuser { fill: #6d86a6 }
 .housing { fill: var(--inset); stroke: #6d86a6; stroke-width: 2 }
-.blade { stroke: var(--ink); stroke-width: 3; stroke-linecap: round; transition: rotate 0.5s }
+.blade { stroke: var(--ink); stroke-width: 3; stroke-linecap: round; transition: transform 0.5s }
 
 .plume { stroke: var(--air); stroke-width: 2; stroke-linecap: round }
 .plume path { animation: puff 1.5s ease-in-out -1s infinite }

@@ -69,7 +69,7 @@ view Outlet(place: Place, opening: Int, flow: Flow) {
     <path class="diffuser" d="M-7 {outlet_at - 3}h14l7 9h-28z"/>
     <g transform="translate(0 {damper_at})">
       <circle class="housing" r="13"/>
-      <path class="blade" d="M-10 0h20" style.rotate="{opening * 90 / 100}deg"/>
+      <path class="blade" d="M-10 0h20" transform="rotate({opening * 90 / 100})"/>
     </g>
   </g>
 }

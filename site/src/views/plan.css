@@ -27,3 +27,13 @@ text { fill: #b4c2d6; font-size: 13.5px }
 .excluded .request { fill: none; stroke: var(--faint) }
 .no-vote { fill: var(--ink); font-size: 12px; font-weight: 600 }
 .fault { color: var(--hot) }
+
+/* On a phone a room shows less, in larger letters. Its panel has the rest. */
+@media (max-width: 560px) {
+  section.plan { padding: 8px }
+  .name { font-size: 24px; translate: -4px 4px }
+  .temperature { font-size: 34px; translate: -4px 14px }
+  .request { translate: 2px 38px }
+  .supply, .supply-key, .temperature tspan { display: none }
+  .command { font-size: 20px }
+}

@@ -26,7 +26,7 @@ pub view Plan() {
     </Zoomable>
     <ul class="key hint">
       <li><span class="request-key">"▲"</span>" a request for pressure"</li>
-      <li>"L/s: air delivered / air wanted"</li>
+      <li class="supply-key">"L/s: air delivered / air wanted"</li>
       <li>"%: how far a damper is told to open"</li>
     </ul>
   </section>

@@ -17,6 +17,7 @@ test "each room shows its own readings" {
   expect tab.texts(tile(:boardroom, ".temperature")) == ["27.2° Hot"]
   expect tab.texts(tile(:library, ".temperature")) == ["22.0°"]
   expect tab.count(css(".request")) == 3 and tab.count(tile(:boardroom, ".request")) == 3
+  expect tab.attribute(css("[data-outlet=boardroom] .blade"), "transform") == "rotate(22)"
   expect shown(tab, ".fan text") == ["400 Pa", "1,414 L/s"]
 }
 

@@ -1,4 +1,6 @@
-.headline h2 { color: var(--tone); font-size: 1.6rem; line-height: 1.25 }
+/* The headline is sized to stay on one line, so that the plan doesn't jump as it changes. */
+.headline { container-type: inline-size }
+.headline h2 { color: var(--tone); font-size: min(4.5cqi, 1.6rem); line-height: 1.25 }
 .headline p { min-height: 3em; color: var(--faint) }
 .alarming { --tone: var(--hot) }
 .easing { --tone: var(--air) }
@@ -9,3 +11,9 @@
 .figures div { padding-left: 12px; border-left: 1px solid var(--line) }
 dt, dd { margin: 0; color: var(--faint); font-size: 0.8rem }
 dt + dd { color: var(--ink); font-size: clamp(1.1rem, 4vw, 1.4rem); font-weight: 600 }
+
+@media (max-width: 480px) {
+  .figures { gap: 6px }
+  .figures div { padding-left: 6px }
+  dd + dd { font-size: 0.7rem }
+}

@@ -30,7 +30,7 @@ pub view SuspectTable() {
     column("place", "Room", sortable: false),
     column("asked", "Requests", sortable: false),
     column("opening", "Damper", sortable: false),
-    column("comfort", "Feels", has_data: false),
+    column("comfort", "Feels", numeric: true, has_data: false),
     column("cost", "Vote costs", numeric: true, has_data: false),
   ]
   live table = data_table.table(entries(), entry => entry.place.name, @columns)
@@ -50,16 +50,18 @@ pub view SuspectTable() {
   </section>
 }
 
+// On a narrow screen the room's panel is far above the table.
+fn show_room(place: Place) {
+  console.select(place)
+  Window.scroll_into_view("room-title")
+}
+
 view Cell(entry: Entry, field: Str) {
   place = entry.place
 
   match field {
     "place" => {
-      <button
-        class="link"
-        aria-current={console.selected == place}
-        on.click={console.select(place)}
-      >
+      <button class="link" aria-current={console.selected == place} on.click={show_room(place)}>
         "{entry.rank}. {place.title}"
       </button>
       if console.floor.is_excluded(place) { " " <span class="badge">"No vote"</span> }

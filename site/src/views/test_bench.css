@@ -1,5 +1,5 @@
-.choices { grid-template-columns: 1fr 1fr }
-button { flex-flow: row wrap; justify-content: space-between; gap: 0 6px; padding: 8px 10px }
+.movements { display: grid; grid-template-columns: 1fr 1fr; gap: 8px }
+button { justify-content: space-between; gap: 4px; padding-inline: 8px; font-size: 0.8rem }
 button.under-way { border-color: var(--test); color: var(--test); opacity: 1 }
 .price { color: var(--faint); font-weight: 400 }
 .finding { min-height: 3em; color: var(--faint) }

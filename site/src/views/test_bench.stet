@@ -29,7 +29,7 @@ pub view TestBench(place: Place) {
 
   <div class="part">
     <h3>"Test its damper"</h3>
-    <div class="choices">
+    <div class="movements">
       for movement in Movement.all { <MovementButton movement={movement} place={place}/> }
     </div>
     <p class="hint progress">
@@ -53,6 +53,7 @@ view MovementButton(movement: Movement, place: Place) {
   <button
     data-movement={movement.name}
     data-tip={purpose(movement)}
+    data-tip-side="top"
     disabled={@trial is not none}
     class.under-way={@is_under_way}
     on.click={console.start_trial(movement, place)}

@@ -5,3 +5,12 @@ h1 :global(svg) { color: var(--air) }
 .clock { min-width: 6.2rem; font-size: 1.25rem; font-weight: 600 }
 .clock small { display: inline; color: var(--faint); font-size: 0.8rem; font-weight: 400 }
 .pause { min-width: 5.6rem }
+
+@media (max-width: 480px) {
+  .row { flex: 1 1 100%; justify-content: space-between; --gap: 4px }
+  .primary { flex: 1 }
+  .clock, .pause { min-width: 3.2rem }
+  .clock { line-height: 1.1 }
+  .clock small { display: block }
+  .clock ~ button :global(svg) { display: none }
+}

@@ -6,4 +6,5 @@
 .threshold { height: 32px; margin: 0 3px; border-left: 2px dashed var(--faint) }
 .outcome { color: var(--air); font-weight: 600 }
 .outcome.raising { color: var(--warm) }
-label { grid-template-columns: auto 1fr; align-items: center; gap: 16px }
+label { display: flex; align-items: center; gap: 16px; white-space: nowrap }
+input { flex: 1 }
