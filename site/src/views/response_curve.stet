@@ -5,7 +5,9 @@ import ../rules/room { passed_share }
 
 fn x_of(opening: Int) -> Int { 42 + opening * 3 }
 
-fn y_of(share: F64) -> F64 { (120.0 - share * 110.0).round_to(1) }
+// The scale is logarithmic, since on an even one a badly crushed duct looks as flat as a stuck
+// damper.
+fn y_of(share: F64) -> F64 { (10.0 - share.log10() * 110.0).round_to(1) }
 
 fn sound_points(minimum: Percent) -> Text {
   var points = List<Text>()
@@ -20,7 +22,7 @@ pub view ResponseCurve(readings: List<Reading>, minimum: Percent) {
     role="img"
     aria-label="Air against the damper's opening"
   >
-    for percent in [0, 50, 100] {
+    for percent in [10, 25, 50, 100] {
       y = y_of(F64(percent) / 100.0)
       <path class="grid-line" d="M{x_of(0)} {y}H{x_of(100)}"/>
       <text x={x_of(0) - 7} y={y + 4.0} text-anchor="end">"{percent}%"</text>
@@ -30,7 +32,7 @@ pub view ResponseCurve(readings: List<Reading>, minimum: Percent) {
     <text x={x_of(60)} y="138" text-anchor="middle">"Damper told"</text>
     <text x={x_of(100)} y="138" text-anchor="middle">"100%"</text>
     <polyline class="reference" points={sound_points(minimum)}/>
-    <text class="reference-name" x={x_of(100)} y="54" text-anchor="end">"A sound room"</text>
+    <text class="reference-name" x={x_of(100)} y="34" text-anchor="end">"A sound room"</text>
     <polyline
       class="measured"
       points={readings.map(it => "{x_of(it.command)},{y_of(it.share)}").join(" ")}

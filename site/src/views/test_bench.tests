@@ -24,9 +24,9 @@ test "a sweep starts the clock, and draws a flat line for a stuck damper" {
   expect tab.is_enabled(button(:close))
   expect shown(tab, ".finding strong") == ["The damper is stuck."]
 
-  // A blade at 25% lets 23% of the air through, which is 25.3 above the axis.
+  // A blade at 25% lets 23% of the air through, which is 0.638 of the way down from 100% to 10%.
   expect tab.attribute(css(".measured"), "points")
-    == [117, 132, 162, 192, 222, 252, 282, 312, 342].map(x => "{x},94.7").join(" ")
+    == [117, 132, 162, 192, 222, 252, 282, 312, 342].map(x => "{x},80.2").join(" ")
 }
 
 test "a test stays with its room when another is chosen" {
