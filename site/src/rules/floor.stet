@@ -48,8 +48,15 @@ pub fn Floor.is_excluded(self, place: Place) -> Bool { @controller.excluded.has(
 pub fn Floor.is_under_test(self, place: Place) -> Bool { @trial?.moves(place) else false }
 
 pub fn Floor.advance(edit self) {
+  // Pressure rises only when the count of requests exceeds the number set to be ignored.
   claim if @controller.pressure > old @controller.pressure {
     (old self).counted_requests() > old @controller.ignored
+  }
+
+  // With or without a vote, a room warms and moves its damper by its own air and any test alone.
+  claim every i, before in old @rooms {
+    held = (old @trial)?.opening_for(before.place)
+    identical(@rooms[i], before.after_minute(old @minute, (old self).flow_to(before.place), held))
   }
 
   rooms = @rooms.map(room => @room_after_minute(room))
