@@ -1,6 +1,7 @@
-/* The headline is sized to stay on one line, so that the plan doesn't jump as it changes. */
+/* A long headline shrinks to stay on one line, so that the plan doesn't jump as it changes. */
 .headline { container-type: inline-size }
-.headline h2 { color: var(--tone); font-size: min(4.5cqi, 1.6rem); line-height: 1.25 }
+.headline h2 { color: var(--tone); font-size: min(6.6cqi, 1.6rem); line-height: 2rem }
+.headline h2.long { font-size: min(4.5cqi, 1.6rem) }
 .headline p { min-height: 3em; color: var(--faint) }
 .alarming { --tone: var(--hot) }
 .easing { --tone: var(--air) }

@@ -36,7 +36,8 @@ pub view Headline() {
   live situation = suspects.situation(console.session)
 
   <hgroup class="headline {tone(@situation)}">
-    <h2 aria-live="polite">{headline(@situation)}</h2>
+    text = headline(@situation)
+    <h2 aria-live="polite" class.long={text.size > 30}>{text}</h2>
     if console.mystery is none {
       <p>{advice(@situation)}</p>
     } else {
