@@ -47,3 +47,7 @@ pub fn fault(found: Fault) -> Text {
     :heater(watts) => "a {watts.with_commas()} W heater"
   }
 }
+
+expect fault(:stuck(30)) == "a damper stuck 30% open"
+expect fault(:crushed(80)) == "a duct crushed by 80%"
+expect fault(:heater(1800)) == "a 1,800 W heater"

@@ -31,6 +31,8 @@ test "the ranking and a sweep solve a mystery of each kind, and the plan gives n
     causes.add(cause)
     tab.click(cause)
     expect shown(tab, ".debrief h2") == ["Found and repaired"]
+    expect shown(tab, ".debrief strong")[0]
+      .starts_with("{Place.from_name(room)?.title else "?"} had ")
     tab.click("Another mystery")
   }
 }

@@ -24,8 +24,10 @@ test "each room shows its own readings" {
 test "each duct is as wide as the air in it, at 50 L/s to the unit" {
   tab = open_paused()
 
-  // These are the trunk, the branch to the kitchen and sales, and the boardroom's own duct.
-  for (path, width) in [("M56 0H274", "28.1"), ("M274 0V34", "5.5"), ("M578 -34H654V-94", "1.5")] {
+  // These are the trunk, its first two branches, and the boardroom's own duct.
+  for (path, width) in [
+    ("M56 0H274", "28.1"), ("M274 0V-34", "5"), ("M274 0V34", "5.5"), ("M578 -34H654V-94", "1.5"),
+  ] {
     expect tab.attribute(css(".air[d='{path}']"), "stroke-width") == width
   }
 }

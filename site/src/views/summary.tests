@@ -31,3 +31,12 @@ test "the figures give the fan's power, its waste and where its air goes" {
     "rooms 1,318 + leaks 96",
   ]
 }
+
+test "a floor that uses less than its twin has saved energy" {
+  tab = open_paused()
+  expect shown(tab, ".figures dt")[1] == "Wasted so far"
+  tab.click("Start over")
+  tab.type("Requests to ignore", "8")
+  tab.click("Skip an hour")
+  expect shown(tab, ".figures dt")[1] == "Saved so far"
+}

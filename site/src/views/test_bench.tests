@@ -49,3 +49,14 @@ test "closing an excluded room's damper stops at its minimum" {
   wait(1.1s)
   expect tab.texts(tile(:sales, ".command")) == ["20%"]
 }
+
+test "a sound room's readings lie on the line" {
+  tab = open_paused()
+  tab.click("Repair")
+  tab.click(button(:sweep))
+  tab.click("Skip an hour")
+  line = tab.attribute(css(".response .reference"), "points") else ""
+  measured = tab.attribute(css(".measured"), "points") else ""
+  expect measured.words().list().count(point => line.words().list().has(point)) == 9
+  expect shown(tab, ".finding strong") == ["Damper and duct are sound."]
+}

@@ -24,6 +24,7 @@ test "each line is drawn from its own floor's pressure" with test_tabs {
   tab = open_paused()
   (actual, twin) = (drawn(tab, ".pressure"), drawn(tab, ".reference"))
   expect actual.size == 181 and actual[0] == "0,54" and actual[180] == "180,0"
+  expect drawn(tab, ".waste")[180..182] == [actual[180], twin[180]]
   for minute, sample in opening_session().history {
     expect actual[minute] == "{minute},{(120.0 - 0.3 * F64(sample.pressure)).round_to(1)}"
     expect twin[minute] == "{minute},{(120.0 - 0.3 * F64(sample.twin_pressure)).round_to(1)}"
@@ -34,6 +35,7 @@ test "the chart scrolls once it has four hours" with test_tabs {
   tab = open_paused()
   for _ in 0..3 { tab.click("Skip an hour") }
   expect shown(tab, ".hour") == ["10:00", "11:00", "12:00", "13:00", "14:00"]
+  expect tab.attribute(css(".hour", text: "11:00"), "x") == "25%"
   expect tab.attribute(css("[data-lane=boardroom] .spell:last-child"), "d") == "M0 0H240"
   expect tab.attribute(css("[data-lane=legal] .spell:last-child"), "d") == ""
 }
