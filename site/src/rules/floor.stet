@@ -53,6 +53,9 @@ pub fn Floor.advance(edit self) {
     (old self).counted_requests() > old @controller.ignored
   }
 
+  // The vote is always acted on.
+  claim @controller.pressure == (old @controller).pressure_after((old self).counted_requests())
+
   // With or without a vote, a room warms and moves its damper by its own air and any test alone.
   claim every i, before in old @rooms {
     held = (old @trial)?.opening_for(before.place)

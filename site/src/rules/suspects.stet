@@ -13,6 +13,8 @@ fn latest(history: [Sample], minutes: Size) -> [Sample] {
 }
 
 fn record_of(place: Place, samples: [Sample]) -> Suspect {
+  claim result.place == place
+
   Suspect {
     place,
     asked: samples.sum(sample => sample.requests_from(place)),
