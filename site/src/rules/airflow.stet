@@ -20,10 +20,12 @@ pub type Airflow {
 pub fn Airflow.new(fan: Flow, draws: [Draw], room_count: Size) -> Airflow {
   require room_count <= draws.size
   claim result.fan == fan and result.rooms.size == room_count
+  claim every room, flow in result.rooms { flow <= draws[draws.size - room_count + room].flow }
 
   var held: List<Flow> = [fan]
   for done, draw in draws {
     invariant held.sum() == fan and held.size == done + 1
+    invariant every i in 0..done { held[i + 1] <= draws[i].flow }
 
     // Rounding could otherwise let a duct take a little more than is there.
     taken = min(draw.flow, held[draw.from])

@@ -51,6 +51,13 @@ fn fork_of(room: Size) -> Size { first_fork + room / 2 }
 pub fn solve(fan_pressure: Size, outlets: [F64]) -> Air {
   require outlets.size == room_count
   claim result.flow.rooms.size == room_count
+  claim result.pressures.size == joint_count and result.pressures[0] == F64(fan_pressure)
+
+  // No room gets more than the pressure at its own fork pushes through its own outlet.
+  claim every room in 0..room_count {
+    pushed = outlets[room] * result.pressures[fork_of(room)].sqrt()
+    result.flow.rooms[room] <= airflow.from_liters(pushed)
+  }
 
   beyond = conductances_beyond(outlets)
   var pressures: List<F64> = [F64(fan_pressure)]

@@ -18,6 +18,10 @@ pub type Floor {
 }
   claim @rooms.size == room_count and @air.flow.rooms.size == room_count
   claim every place: Place { @rooms[Int(place)].place == place }
+  // The ducts are at the controller's pressure, and the air is what that drives through the dampers
+  // as they stand now.
+  claim @air.pressures.first() == F64(@controller.pressure)
+  claim identical(@air, air_in(@rooms, @controller.pressure))
 
 pub fn Floor.new() -> Floor {
   rooms = Place.all.map(place => Room(place))
@@ -25,6 +29,8 @@ pub fn Floor.new() -> Floor {
 }
 
 fn air_in(rooms: [Room], pressure: Size) -> Air {
+  claim identical(result, ducts.solve(pressure, rooms.map(room => room.conductance())))
+
   ducts.solve(pressure, rooms.map(room => room.conductance()))
 }
 

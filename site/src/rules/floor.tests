@@ -60,3 +60,12 @@ test "a fault changes the air at once" {
   floor.set_fault(:legal, :crushed(85))
   expect floor.flow_to(:legal) * 2 < before
 }
+
+test "a repair brings back the air that there was before the fault" {
+  var floor = Floor()
+  run(edit floor, 10)
+  before = floor.air
+  floor.set_fault(:legal, each(Kind.all).typical)
+  floor.set_fault(:legal, none)
+  expect floor.air == before and floor.air.pressures[0] == 180.0
+}

@@ -45,6 +45,10 @@ pub fn Room.set_fault(edit self, fault: Fault?) { @fault = fault }
 // Where the blade really is. The minimum is a mechanical stop, so it can't even stick below that.
 pub fn Room.opening(self) -> Percent {
   claim result >= @place.minimum
+  claim match @fault {
+    some(:stuck(opening)) => result == opening or (opening < result and result == @place.minimum)
+    else => result == @command
+  }
 
   if @fault is some(:stuck(opening)) { max(opening, @place.minimum) } else { @command }
 }
@@ -60,6 +64,13 @@ pub fn passed_share(opening: Percent, crushed: Percent = 0) -> F64 {
 pub fn wide_open_conductance(place: Place) -> F64 { F64(place.rated) / rated_pressure.sqrt() }
 
 pub fn Room.conductance(self) -> F64 {
+  // The air goes by where the blade really is, so the minimum opening holds for the air too.
+  spec wide_open = wide_open_conductance(@place)
+  claim match @fault {
+    some(:crushed(lost)) => identical(result, wide_open * passed_share(@opening(), crushed: lost))
+    else => identical(result, wide_open * passed_share(@opening()))
+  }
+
   crushed: Percent = if @fault is some(:crushed(lost)) { lost } else { 0 }
   wide_open_conductance(@place) * passed_share(@opening(), crushed)
 }
