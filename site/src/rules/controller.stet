@@ -17,15 +17,28 @@ pub type Requests = Int where 0 <= it <= 3
 // What one room asks for in one minute.
 pub data Ballot { place: Place, requests: Requests }
 
+// The count of requests, as the rules mean it: each request of each room that has a vote.
+pub spec fn tally(ballots: [Ballot], excluded: Set<Place>) -> Int {
+  ballots.filter(ballot => not excluded.has(ballot.place)).sum(ballot => Int(ballot.requests))
+}
+
 pub type Controller {
   pub readonly pressure: Pascals,
   pub readonly ignored: Ignored = 1,
   pub readonly excluded: Set<Place> = Set(),
 }
+  // Only a vote moves the pressure, and a vote doesn't change its own terms.
+  claim every method except [hold_vote] { @pressure == old @pressure }
+  claim every method except [set_ignored] { @ignored == old @ignored }
+  claim every method except [set_excluded] { identical(@excluded, old @excluded) }
 
 pub fn Controller.new(pressure: Pascals) -> Controller { Controller { pressure } }
 
-pub fn Controller.set_ignored(edit self, ignored: Ignored) { @ignored = ignored }
+pub fn Controller.set_ignored(edit self, ignored: Ignored) {
+  claim @ignored == ignored
+
+  @ignored = ignored
+}
 
 pub fn Controller.set_excluded(edit self, place: Place, is_excluded: Bool) {
   claim @excluded.has(place) == is_excluded
@@ -38,6 +51,8 @@ pub fn Controller.set_excluded(edit self, place: Place, is_excluded: Bool) {
 
 // The number of requests from rooms that have a vote.
 pub fn Controller.count(self, ballots: [Ballot]) -> Int {
+  claim result == tally(ballots, @excluded)
+
   ballots.sum(ballot => if @excluded.has(ballot.place) { 0 } else { Int(ballot.requests) })
 }
 
@@ -56,6 +71,8 @@ pub fn Controller.pressure_after(self, count: Int) -> Pascals {
 }
 
 pub fn Controller.hold_vote(edit self, ballots: [Ballot]) {
+  claim @pressure == (old self).pressure_after((old self).count(ballots))
+
   // However much excluded rooms ask for, they can't raise the pressure.
   claim if ballots.all(ballot => ballot.requests == 0 or @excluded.has(ballot.place)) {
     @pressure <= old @pressure

@@ -1,6 +1,6 @@
 // The whole floor at one minute: the rooms, the controller, and the air that's moving between them.
 import ./airflow { Flow }
-import ./controller { Ballot, Controller, Ignored, Requests }
+import ./controller { Ballot, Controller, Ignored, Requests, tally }
 import ./ducts { Air }
 import ./faults { Fault }
 import ./movements { Movement, Trial }
@@ -22,6 +22,14 @@ pub type Floor {
   // as they stand now.
   claim @air.pressures.first() == F64(@controller.pressure)
   claim identical(@air, air_in(@rooms, @controller.pressure))
+  // Only a minute's vote moves the pressure, and only the trainee changes who and what is counted.
+  claim every method except [advance] {
+    @minute == old @minute and @controller.pressure == old @controller.pressure
+  }
+  claim every method except [set_ignored] { @controller.ignored == old @controller.ignored }
+  claim every method except [set_excluded] {
+    identical(@controller.excluded, old @controller.excluded)
+  }
 
 pub fn Floor.new() -> Floor {
   rooms = Place.all.map(place => Room(place))
@@ -39,21 +47,38 @@ pub fn Floor.room(self, place: Place) -> Room { @rooms[Int(place)] }
 pub fn Floor.flow_to(self, place: Place) -> Flow { @air.flow.rooms[Int(place)] }
 
 pub fn Floor.requests_from(self, place: Place) -> Requests {
+  // A room asks just when its own damper is told to open up and its own air is short.
+  spec own = @rooms[Int(place)]
+  claim (result > 0)
+    == (own.command >= 95 and @air.flow.rooms[Int(place)] * 100 < own.wanted() * 95)
+
   asking = @room(place)
   requests_for(asking.command, @flow_to(place), asking.wanted())
 }
 
 pub fn Floor.ballots(self) -> List<Ballot> {
+  // Each room has one ballot, whether or not it will be counted.
+  claim result.size == room_count
+  claim every place: Place {
+    result[Int(place)].place == place and result[Int(place)].requests == @requests_from(place)
+  }
+
   Place.all.map(place => Ballot { place, requests: @requests_from(place) })
 }
 
-pub fn Floor.counted_requests(self) -> Int { @controller.count(@ballots()) }
+pub fn Floor.counted_requests(self) -> Int {
+  claim result == tally(@ballots(), @controller.excluded)
+
+  @controller.count(@ballots())
+}
 
 pub fn Floor.is_excluded(self, place: Place) -> Bool { @controller.excluded.has(place) }
 
 pub fn Floor.is_under_test(self, place: Place) -> Bool { @trial?.moves(place) else false }
 
 pub fn Floor.advance(edit self) {
+  claim @minute == old @minute + 1
+
   // Pressure rises only when the count of requests exceeds the number set to be ignored.
   claim if @controller.pressure > old @controller.pressure {
     (old self).counted_requests() > old @controller.ignored
@@ -92,11 +117,18 @@ pub fn Floor.set_fault(edit self, place: Place, fault: Fault?) {
   @air = air_in(@rooms, @controller.pressure)
 }
 
-pub fn Floor.set_ignored(edit self, ignored: Ignored) { @controller.set_ignored(ignored) }
+pub fn Floor.set_ignored(edit self, ignored: Ignored) {
+  claim @controller.ignored == ignored
+
+  @controller.set_ignored(ignored)
+}
 
 pub fn Floor.set_excluded(edit self, place: Place, is_excluded: Bool) {
   // A room loses its vote and nothing else, so it keeps its damper, its air and its discomfort.
   claim identical(self, Floor { ..old self, controller: @controller })
+  claim every other: Place {
+    @is_excluded(other) == if other == place { is_excluded } else { (old self).is_excluded(other) }
+  }
 
   @controller.set_excluded(place, is_excluded)
 }
