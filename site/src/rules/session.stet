@@ -1,6 +1,6 @@
 // A training session. Beside the trainee's floor runs a sound twin, which has no faults and keeps
 // the usual settings, so the gap between the two is what the trainee's floor wastes.
-import ./controller { Ballot, Ignored }
+import ./controller { Ballot, Ignored, tally }
 import ./faults { Fault }
 import ./findings { Reading }
 import ./floor { Floor }
@@ -16,6 +16,7 @@ pub data Sample {
   twin_pressure: Int,
   ballots: List<Ballot> = [],
   commands: List<Int> = [],
+  excluded: Set<Place> = Set(),
   counted: Int = 0,
   ignored: Int = 0,
 }
@@ -37,6 +38,28 @@ pub type Session {
   claim every i in 1..@history.size {
     @history[i].pressure <= @history[i - 1].pressure or @history[i].counted > @history[i].ignored
   }
+  // A vote's count is that of its own ballots, less those of the rooms that were excluded from it.
+  claim every sample in @history { sample.counted == tally(sample.ballots, sample.excluded) }
+  // No minute is missing from the record.
+  claim @history.size == min(@floor.minute, history_minutes) + 1
+  claim every i, sample in @history { sample.minute == @floor.minute - (@history.size - 1 - i) }
+  // Only time passing adds to the record, and so only that can move the pressure.
+  claim every method except [run, advance] { identical(@history, old @history) }
+  // Each new vote is held on the terms that the trainee had set.
+  claim every method {
+    terms = old @floor.controller
+    every sample in @history {
+      if sample.minute > old @floor.minute {
+        sample.ignored == terms.ignored and identical(sample.excluded, terms.excluded)
+      }
+    }
+  }
+  claim every method except [set_ignored] {
+    @floor.controller.ignored == old @floor.controller.ignored
+  }
+  claim every method except [set_excluded] {
+    identical(@floor.controller.excluded, old @floor.controller.excluded)
+  }
 
 pub fn Session.new() -> Session {
   start = Floor()
@@ -47,7 +70,12 @@ pub fn Session.new() -> Session {
 }
 
 pub fn Session.run(edit self, minutes: Size) {
-  for _ in 0..minutes {
+  claim @floor.minute == old @floor.minute + minutes
+
+  for done in 0..minutes {
+    // The prover finds this by itself, but takes ten seconds to.
+    invariant @floor.minute == old @floor.minute + done
+
     moving = Place.all.filter(place => @floor.is_under_test(place))
     @advance()
     for place in moving { @note(findings.take_reading(@floor, place)) }
@@ -68,6 +96,12 @@ pub fn Session.start_trial(edit self, movement: Movement, place: Place) {
 }
 
 fn Session.advance(edit self) {
+  // The record has the ballots that the rooms really cast, and its past isn't rewritten.
+  claim @history[@history.size - 1].ballots == (old @floor).ballots()
+  claim every back in 1..@history.size {
+    identical(@history[@history.size - 1 - back], (old @history)[old @history.size - back])
+  }
+
   ballots = @floor.ballots()
   counted = @floor.counted_requests()
   ignored = @floor.controller.ignored
@@ -81,6 +115,7 @@ fn Session.advance(edit self) {
     twin_pressure: @twin.controller.pressure,
     ballots,
     commands: @floor.rooms.map(room => Int(room.command)),
+    excluded: @floor.controller.excluded,
     counted,
     ignored,
   })
@@ -94,9 +129,20 @@ pub fn Session.set_fault(edit self, place: Place, fault: Fault?) {
   @readings.retain(reading => reading.place != place)
 }
 
-pub fn Session.set_ignored(edit self, ignored: Ignored) { @floor.set_ignored(ignored) }
+pub fn Session.set_ignored(edit self, ignored: Ignored) {
+  claim @floor.controller.ignored == ignored
+
+  @floor.set_ignored(ignored)
+}
 
 pub fn Session.set_excluded(edit self, place: Place, is_excluded: Bool) {
+  claim identical(@floor.rooms, old @floor.rooms) and identical(@floor.air, old @floor.air)
+  claim @floor.trial == old @floor.trial
+  claim every other: Place {
+    was_excluded = (old @floor).is_excluded(other)
+    @floor.is_excluded(other) == if other == place { is_excluded } else { was_excluded }
+  }
+
   @floor.set_excluded(place, is_excluded)
 }
 

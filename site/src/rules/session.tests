@@ -79,3 +79,39 @@ test "after any step, each room and leak gets what its pressure pushes" (steps: 
     }
   }
 }
+
+// The controller as the page's guide tells it, which calls none of the controller's code.
+data Model { pressure: Int = 220, ignored: Int = 1, excluded: [Bool; 12] = [false; 12] }
+
+// Returns the number of requests that it counted.
+fn Model.vote(edit self, floor: Floor) -> Int {
+  var count = 0
+  for i, room in floor.rooms {
+    if @excluded[i] or room.command < 95 { continue }
+    count += [50, 70, 95].count(percent => floor.air.flow.rooms[i] * 100 < room.wanted() * percent)
+  }
+
+  change = if count > @ignored { min(5 * (count - @ignored), 15) } else { -4 }
+  @pressure = (@pressure + change).clamp(60, 400)
+  count
+}
+
+test "the pressure in the ducts follows a plain model of the vote" (steps: List<Step>) {
+  var session = Session(), model = Model {}
+
+  // Half of the rooms start out faulty, so that most exclusions change the count.
+  for i in 0..6 { session.set_fault(Place.all[2 * i], :stuck(25 + 5 * i)) }
+  for step in steps {
+    if step is :ignore(count) { model.ignored = count }
+    if step is :exclude(place, is_excluded) { model.excluded[Int(place)] = is_excluded }
+    if step is not :wait(_) { play(edit session, step) }
+    minutes = if step is :wait(length) { length } else { 1 }
+    for _ in 0..minutes {
+      expect session.floor.air.pressures[0] == F64(model.pressure)
+      count = model.vote(session.floor)
+      session.run(1)
+      expect session.history.last()?.counted == count
+      expect session.floor.controller.pressure == model.pressure
+    }
+  }
+}
