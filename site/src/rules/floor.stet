@@ -30,6 +30,8 @@ pub type Floor {
   claim every method except [set_excluded] {
     identical(@controller.excluded, old @controller.excluded)
   }
+  // Only time and faults change a room.
+  claim every method except [advance, set_fault] { identical(@rooms, old @rooms) }
 
 pub fn Floor.new() -> Floor {
   rooms = Place.all.map(place => Room(place))
@@ -112,6 +114,12 @@ pub fn Floor.start_trial(edit self, movement: Movement, place: Place) {
 
 pub fn Floor.set_fault(edit self, place: Place, fault: Fault?) {
   claim @controller.pressure == old @controller.pressure
+  claim @room(place).fault == fault
+  claim every i, before in old @rooms {
+    @rooms[i].command == before.command
+      and identical(@rooms[i].temperature, before.temperature)
+      and (before.place == place or @rooms[i].fault == before.fault)
+  }
 
   @rooms[Int(place)].set_fault(fault)
   @air = air_in(@rooms, @controller.pressure)
@@ -137,4 +145,7 @@ pub fn Floor.set_excluded(edit self, place: Place, is_excluded: Bool) {
 pub proof fn keeps_minimum_opening(floor: Floor, place: Place) {
   claim floor.room(place).opening() >= place.minimum
   claim floor.room(place).command >= place.minimum
+
+  // Whatever the table of rooms says, nobody is shut in without fresh air.
+  claim floor.room(place).opening() >= 15
 }

@@ -69,3 +69,31 @@ test "a repair brings back the air that there was before the fault" {
   floor.set_fault(:legal, none)
   expect floor.air == before and floor.air.pressures[0] == 180.0
 }
+
+test "each excluded room stops at its own minimum, whether it's closed or stuck shut" {
+  place = each(Place.all)
+  minimum = [15, 15, 15, 25, 15, 20, 25, 20, 20, 20, 25, 15][Int(place)]
+  var floor = Floor()
+  floor.set_excluded(place, true)
+  floor.start_trial(:close, place)
+  run(edit floor, 3)
+  least_air = floor.flow_to(place)
+  expect floor.room(place).opening() == minimum and least_air > 15_000
+  floor.set_fault(place, :stuck(0))
+  expect floor.room(place).opening() == minimum and floor.flow_to(place) == least_air
+}
+
+test "with every room excluded, the fan idles and each of them still gets air" {
+  var floor = Floor()
+  for place in Place.all {
+    floor.set_excluded(place, true)
+    floor.set_fault(place, :stuck(0))
+  }
+
+  run(edit floor, 120)
+  expect floor.controller.pressure == 60 and floor.counted_requests() == 0
+  for place in Place.all {
+    expect floor.flow_to(place) > 8000
+    expect floor.room(place).comfort() == :hot and floor.requests_from(place) == 3
+  }
+}

@@ -99,6 +99,7 @@ pub fn Room.comfort(self) -> Comfort {
 // A test movement can hold the damper at an opening. Otherwise the thermostat moves it.
 pub fn Room.after_minute(self, minute: Size, flow: Flow, held: Percent?) -> Room {
   claim result.place == @place and result.fault == @fault
+  claim if held is some(opening) { result.command == max(opening, @place.minimum) }
 
   command = held else @command_seeking(flow)
   Room {
