@@ -20,6 +20,13 @@ pub table feeling(comfort: Comfort) -> Str {
   :hot         => "Hot"
 }
 
+// No discomfort is worded as another, or as comfort.
+claim every a: Comfort {
+  every b: Comfort { a == b or feeling(a) != feeling(b) }
+}
+
+expect Comfort.all.map(feeling) == ["Cold", "Comfortable", "Warm", "Hot"]
+
 // The start of a sentence about some rooms.
 pub fn subject(places: [Place]) -> Text {
   match places {

@@ -91,6 +91,11 @@ pub fn requests_for(command: Percent, flow: Flow, wanted: Flow) -> Requests {
 
 // This goes by the temperature as it's shown, so that the word never disagrees with the number.
 pub fn Room.comfort(self) -> Comfort {
+  claim if 0.0 <= @temperature <= 20.44 { result == :cold }
+  claim if 20.46 <= @temperature <= 24.04 { result == :comfortable }
+  claim if 24.06 <= @temperature <= 26.04 { result == :warm }
+  claim if 26.06 <= @temperature <= 100.0 { result == :hot }
+
   shown = @temperature.round_to(1)
   if shown < 20.5 { return :cold }
   if shown <= 24.0 { :comfortable } else if shown <= 26.0 { :warm } else { :hot }

@@ -26,6 +26,7 @@ fn record_of(place: Place, samples: [Sample]) -> Suspect {
 pub fn rank(history: [Sample]) -> List<Suspect> {
   spec recent = latest(history, ranking_minutes)
   claim is_permutation(result, Place.all.map(place => record_of(place, recent)))
+  claim every place: Place { result.any(suspect => suspect.place == place) }
   claim every i in 1..result.size {
     (result[i - 1].asked, result[i - 1].opening) >= (result[i].asked, result[i].opening)
   }
@@ -34,6 +35,33 @@ pub fn rank(history: [Sample]) -> List<Suspect> {
   var suspects = Place.all.map(place => record_of(place, samples))
   suspects.sort_by(suspect => (-suspect.asked, -suspect.opening))
   suspects
+}
+
+const fewest_listed = 6
+
+// `rank` counts from 1.
+pub data Ranked { rank: Int, suspect: Suspect }
+
+// The suspects that the page lists.
+pub fn listed(session: Session) -> List<Ranked> {
+  // An excluded room stays listed even when it's quiet, so that it isn't forgotten.
+  claim every place: Place {
+    if session.floor.is_excluded(place) { result.any(row => row.suspect.place == place) }
+  }
+
+  var rows = List<Ranked>()
+  ranking = rank(session.history)
+  for i, suspect in ranking {
+    invariant every seen in ranking[..i] {
+      if session.floor.is_excluded(seen.place) { rows.any(row => row.suspect.place == seen.place) }
+    }
+
+    if i < fewest_listed or suspect.asked > 0 or session.floor.is_excluded(suspect.place) {
+      rows.push(Ranked { rank: i + 1, suspect })
+    }
+  }
+
+  rows
 }
 
 // The rooms that have lately been so short of air as to send more than one request.
@@ -51,6 +79,18 @@ const telling_gap = 40
 const driving_minutes = 10
 
 pub fn situation(session: Session) -> Situation {
+  // No room's discomfort is left out, whether or not it has a vote, and one that has no vote is
+  // never blamed for the fan.
+  claim every place: Place {
+    is_comfortable = session.floor.room(place).comfort() == :comfortable
+    match result {
+      :settled => is_comfortable
+      :uncomfortable(places) => places.has(place) != is_comfortable
+      :driven_by(places) => not (places.has(place) and session.floor.is_excluded(place))
+      :easing => session.floor.controller.pressure > session.twin.controller.pressure
+    }
+  }
+
   floor = session.floor
   if floor.controller.pressure >= session.twin.controller.pressure + telling_gap {
     rooms = drivers(session)

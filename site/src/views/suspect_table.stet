@@ -7,22 +7,14 @@ import ../rules/places { Place }
 import ../rules/suspects { Suspect, ranking_minutes }
 import ../words
 
-const fewest_rows = 6
-
 pub data Entry { rank: Int, place: Place, asked: Int, opening: Int }
 pub Entry is fields.Fields
 
-// An excluded room stays listed even when it's quiet, so that it isn't forgotten.
 fn entries() -> List<Entry> {
-  var listed = List<Entry>()
-  for i, suspect in suspects.rank(console.session.history) {
-    Suspect { place, asked, opening } = suspect
-    if i < fewest_rows or asked > 0 or console.floor.is_excluded(place) {
-      listed.push(Entry { rank: i + 1, place, asked, opening })
-    }
-  }
-
-  listed
+  suspects.listed(console.session).map(row => {
+    Suspect { place, asked, opening } = row.suspect
+    Entry { rank: row.rank, place, asked, opening }
+  })
 }
 
 pub view SuspectTable() {
