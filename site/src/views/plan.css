@@ -33,7 +33,10 @@ text { fill: #b4c2d6; font-size: 13.5px }
   section.plan { padding: 8px }
   .name { font-size: 24px; translate: -4px 4px }
   .temperature { font-size: 34px; translate: -4px 14px }
-  .request { translate: 2px 38px }
-  .supply, .supply-key, .temperature tspan { display: none }
+  .temperature:has(tspan) { font-size: 27px }
+  .temperature tspan { font-size: 22px }
+  .request { translate: 2px 68px }
+  .south .request { translate: 2px -22px }
+  .supply, .supply-key { display: none }
   .command { font-size: 20px }
 }

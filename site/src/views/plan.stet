@@ -40,6 +40,7 @@ view RoomTile(place: Place) {
   <g
     class="room comfort-{@room.comfort().name}"
     class.excluded={console.floor.is_excluded(place)}
+    class.south={not geometry.is_north(place)}
     data-room={place.name}
     role="button"
     tabindex="0"
