@@ -1,5 +1,6 @@
-import test_tabs { css, open_tab, wait }
-import ./helpers { open_paused, shown }
+import test_tabs { BrowserTab, css, open_tab, wait }
+import ./helpers { open_paused, shown, tile }
+import ./rules/places { Place }
 
 with test_tabs
 
@@ -42,11 +43,56 @@ test "the keys do what the guide says" {
   expect not tab.is_visible("Trim and respond")
 }
 
+fn numbers_in(text: Str) -> List<Int> {
+  text.replace(",", "").replace("%", "").words().list().filter_map(word => word.to_int())
+}
+
+// Checks the air's balance and the minimum openings, by nothing but what's on the screen.
+fn check_readings(tab: BrowserTab) {
+  [fan, rooms, leaks] = numbers_in(shown(tab, ".figures dd")[4..].join(" "))
+    else panic("the balance should have three figures")
+  expect (fan - rooms - leaks).abs() <= 1 and leaks > 0
+  expect numbers_in(shown(tab, ".fan text")[1]) == [fan]
+
+  // Each of the twelve rooms is rounded by itself.
+  expect (shown(tab, ".supply").sum(text => numbers_in(text)[0]) - rooms).abs() <= 6
+  openings = numbers_in(shown(tab, ".command").join(" "))
+  expect Place.all.all(place => openings[Int(place)] >= place.minimum)
+}
+
+// The page opens at the fan's highest pressure, where a rise wouldn't show. So this starts over.
+test "while the clock is stopped, no control moves the pressure or unbalances the air" {
+  set_time_limit(120s)
+  tab = open_tab("/")
+  tab.click("Start over")
+  for control in [
+    "Pause",
+    "Stick the damper",
+    "Exclude from the vote",
+    "Crush the duct",
+    "Add a heater",
+    "Repair",
+    "Exclude from the vote",
+    "Fast",
+    tile(:sales),
+    css("[data-movement=open_all]"),
+    "Pause",
+  ] {
+    tab.click(control)
+    expect shown(tab, ".fan .reading") == ["220 Pa"]
+    check_readings(tab)
+  }
+
+  tab.type("Requests to ignore", "0")
+  expect shown(tab, ".fan .reading") == ["220 Pa"]
+}
+
 test "clicking at random never breaks the page" {
   set_time_limit(120s)
   tab = open_tab("/")
   tab.run_random_steps(80)
   expect tab.count(css(".room")) == 12
+  check_readings(tab)
 }
 
 test "the page fits a phone, a tablet and a laptop" {

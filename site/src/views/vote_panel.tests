@@ -1,5 +1,6 @@
 import test_tabs { css, wait }
-import ../helpers { open_paused, shown }
+import ../helpers { open_paused, shown, tile }
+import ../rules/places { Place }
 
 with test_tabs
 
@@ -23,4 +24,18 @@ test "an excluded room's requests aren't in the tally" {
   tab.click("Exclude from the vote")
   expect shown(tab, ".tally") == ["0 requests, ignoring 1"]
   expect tab.count(css(".token.ignored, .token.heard")) == 0
+}
+
+test "with every room excluded, the fan falls to its lowest however much they ask" {
+  set_time_limit(120s)
+  tab = open_paused()
+  for place in Place.all {
+    tab.click(tile(place))
+    tab.click("Exclude from the vote")
+  }
+
+  tab.type("Requests to ignore", "0")
+  for _ in 0..2 { tab.click("Skip an hour") }
+  expect tab.count(css(".request")) > 12 and shown(tab, ".fan .reading") == ["60 Pa"]
+  expect shown(tab, ".vote p") == ["0 requests, ignoring 0", "The fan is at its lowest pressure."]
 }
