@@ -60,6 +60,9 @@ pub type Session {
   claim every method except [set_excluded] {
     identical(@floor.controller.excluded, old @floor.controller.excluded)
   }
+  // The twin keeps the same time, and nothing that the trainee does reaches it.
+  claim @twin.minute == @floor.minute
+  claim every method except [run, advance] { identical(@twin, old @twin) }
 
 pub fn Session.new() -> Session {
   start = Floor()

@@ -115,3 +115,10 @@ test "the pressure in the ducts follows a plain model of the vote" (steps: List<
     }
   }
 }
+
+test "whatever a trainee does, the twin is a floor that was left alone" (steps: List<Step>) {
+  var session = Session(), alone = Floor()
+  for step in steps { play(edit session, step) }
+  for _ in 0..session.floor.minute { alone.advance() }
+  expect session.twin == alone
+}

@@ -41,3 +41,18 @@ test "excluding the driver eases the fan, and leaves the room uncomfortable" {
   expect situation(session) == :uncomfortable([:studio])
   expect rank(session.history)[0] == Suspect { place: :studio, asked: 90, opening: 100 }
 }
+
+test "a suspect's damper is its average over the last thirty minutes" {
+  var history = votes(40, [])
+  for minute in 0..20 { history[minute].commands[Int(Place.studio)] = 30 }
+  expect rank(history)[0] == Suspect { place: :studio, asked: 0, opening: 70 }
+}
+
+test "every room that has asked is listed, in the ranking's order" {
+  var session = Session()
+  for place in Place.all[..9] { session.set_fault(place, :stuck(25)) }
+  session.run(120)
+  rows = listed(session)
+  expect rows.map(row => row.rank) == [1, 2, 3, 4, 5, 6, 7, 8, 9]
+  expect rows.map(row => row.suspect) == rank(session.history)[..9]
+}
