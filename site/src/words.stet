@@ -13,6 +13,12 @@ pub fn day(minute: Int) -> Text { "Day {minute / minutes_a_day + 1}" }
 expect [0, 65, 599, 600].map(time_of_day) == ["8:00", "9:05", "17:59", "8:00"]
 expect [599, 600].map(day) == ["Day 1", "Day 2"]
 
+// This rounds as a room's comfort does. By itself, `to_fixed` would show a comfortable 20.45 as
+// 20.4, which is cold.
+pub fn degrees(temperature: F64) -> Text { temperature.round_to(1).to_fixed(1) }
+
+expect [20.44, 20.45, 22.0].map(degrees) == ["20.4", "20.5", "22.0"]
+
 pub table feeling(comfort: Comfort) -> Str {
   :cold        => "Cold"
   :comfortable => "Comfortable"

@@ -44,7 +44,7 @@ view RoomTile(place: Place) {
     data-room={place.name}
     role="button"
     tabindex="0"
-    aria-label="{place.title}, {@room.temperature.to_fixed(1)}°, {words.feeling(@room.comfort())}"
+    aria-label="{place.title}, {words.degrees(@room.temperature)}°, {words.feeling(@room.comfort())}"
     aria-pressed={console.selected == place}
     on.click={console.select(place)}
     on.keydown.enter={console.select(place)}
@@ -82,7 +82,7 @@ view Readout(place: Place) {
 
   <text class="name" y="24">{place.title}</text>
   <text class="temperature" y="53">
-    "{@room.temperature.to_fixed(1)}°"
+    "{words.degrees(@room.temperature)}°"
     if @room.comfort() != :comfortable { <tspan>" {words.feeling(@room.comfort())}"</tspan> }
   </text>
   <text class="supply" y="73">

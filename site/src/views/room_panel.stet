@@ -13,7 +13,9 @@ pub view RoomPanel(place: Place) {
   <section class="panel room-panel comfort-{@room.comfort().name}" aria-label="The chosen room">
     <header>
       <h2 id="room-title">{place.title}</h2>
-      <p class="comfort">"{@room.temperature.to_fixed(1)} °C · {words.feeling(@room.comfort())}"</p>
+      <p class="comfort">
+        "{words.degrees(@room.temperature)} °C · {words.feeling(@room.comfort())}"
+      </p>
     </header>
     <dl>
       <Reading label="Air" note="wants {liters(@room.wanted())}">

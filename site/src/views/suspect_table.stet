@@ -68,7 +68,7 @@ view Cell(entry: Entry, field: Str) {
     "comfort" => {
       room = console.floor.room(place)
       <span class="feels comfort-{room.comfort().name}">
-        "{room.temperature.to_fixed(1)}°"
+        "{words.degrees(room.temperature)}°"
         if room.comfort() != :comfortable { " {words.feeling(room.comfort())}" }
       </span>
     }
