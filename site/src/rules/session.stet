@@ -99,8 +99,11 @@ pub fn Session.start_trial(edit self, movement: Movement, place: Place) {
 }
 
 fn Session.advance(edit self) {
+  spec before = old @floor
+  claim @floor.controller.pressure == before.controller.pressure_after(before.counted_requests())
+
   // The record has the ballots that the rooms really cast, and its past isn't rewritten.
-  claim @history[@history.size - 1].ballots == (old @floor).ballots()
+  claim @history[@history.size - 1].ballots == before.ballots()
   claim every back in 1..@history.size {
     identical(@history[@history.size - 1 - back], (old @history)[old @history.size - back])
   }
