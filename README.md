@@ -7,7 +7,7 @@ can keep the fan racing for everyone, and your job is to find out which, and why
 It's written in Stet, whose pages are experimental, and it has only been tried in Chromium.
 
     stet run --watch    # serves it at http://127.0.0.1:8080, with Node 22.15 or later
-    stet test           # runs the tests
+    stet test           # runs the tests, and with --scripts checks the colors too
     stet prove          # proves the claims
 
 ## Using it
@@ -27,27 +27,50 @@ Press `?` for a short guide and the keys. Nothing is saved between visits.
 ## The rules that it keeps
 
 **Air leaving the fan equals the air reaching rooms plus leaks, within rounding.**
-It's proved that they balance exactly in milliliters a second, and that the three rounded totals
-agree to within 1 L/s. A leak is booked as whatever the ducts leave at a joint. That each leak and
-each room's air are what their pressures would really push is only tested, on generated settings.
+
+- *Proved.* They balance exactly in milliliters a second, and the three rounded totals agree to
+  within 1 L/s. The air is always what the duct solver gives for the controller's pressure and the
+  dampers and faults as they stand. No room gets more than its fork's pressure pushes through its
+  own duct and damper.
+- *Only tested.* A leak is booked as whatever the ducts leave at a joint, so wrong physics would
+  still balance. That each leak and each room gets just what its pressure pushes is tested against
+  separate formulas, on generated settings and sessions.
 
 **Pressure rises only when the count of requests exceeds the number set to be ignored.**
-This is proved for every minute of a session, whatever the trainee does in it. It's also proved that
-the controller does then raise the pressure and otherwise lowers it, within the fan's limits, and
-that excluded rooms alone can never raise it. Starting over or starting a mystery begins a new
-session, at its own pressure.
+
+- *Proved.* This holds for every minute of a session, whatever the trainee does in it, and the ducts
+  at the fan are at that same pressure. Each room has one ballot, and asks just when its damper is
+  told to open up and its air is short. The count is the requests of the rooms that aren't excluded,
+  so excluded rooms alone can never raise the pressure. The controller does raise it when the count
+  is over, and otherwise lowers it, within the fan's limits. Each vote is recorded with the ballots
+  that were cast, the settings that were in force and its true count.
+- *Only tested.* How much air a thermostat wants, and whether a room sends one, two or three
+  requests. Generated sessions are also compared with a plain model of the vote.
+- *Not covered.* Starting over or starting a mystery begins a new session, at its own pressure.
 
 **A room excluded from the vote still shows its discomfort and keeps its minimum damper opening.**
-It's proved that no damper is ever below its minimum, even when it's excluded, stuck or under test.
-It's proved that excluding a room changes only the controller, and that every room warms and moves
-its damper by the same rule, with or without a vote. That the page shows the discomfort is tested.
 
-It's also proved that the ranking has every room once, in order of its score, and that a mystery
-accepts just the right room and cause.
+- *Proved.* No damper is ever below its minimum, or below 15%, even when it's excluded, stuck or
+  under test. Excluding a room changes only that room's vote, and every room warms and moves its
+  damper by the same rule, with or without one. From 0 to 100 °C, a room's comfort follows its
+  temperature, except within 0.01° of a boundary. Cold, comfortable, warm and hot each have a word
+  of their own. An excluded room is always among the listed suspects, and is never named as driving
+  the fan. Unless the headline is about the fan, it counts every uncomfortable room.
+- *Only tested.* Each room's own minimum, what the words are, and that the page shows them. Tests
+  exclude all twelve rooms, some cold, some warm and some hot, and read each one's tile, row and
+  panel at a laptop's width and a phone's. site/test/colors.mjs checks the painted colors in those
+  places, for one room of each kind.
 
-These are only tested: adding up a room's score, naming the room that drives the fan, the heat
-model, the energy costs, what the test movements find, and all that the page draws. The proofs are
-about calls that return, so it's also only tested that the simulation never panics.
+It's also proved that the ranking has every room once, in order of its score, that the trainee's
+faults, tests and settings don't touch the sound floor that waste is measured against, and that a
+mystery accepts just the right room and cause.
+
+The proofs stop at the page's state. That each control makes the right change, and all that the page
+draws, is only tested. So are adding up a room's score, naming the right room as the fan's driver,
+the heat model, the energy costs and what the test movements find.
+
+The proofs are about calls that return. Indexes, overflow, the ranges of numbers and that a flow is
+a number and isn't negative are checked at run time, and it's only tested that none of those fails.
 
 ## What I decided where the brief is silent
 
@@ -57,6 +80,8 @@ about calls that return, so it's also only tested that the simulation never pani
 - A room sends one, two or three requests a minute, by how short of air it is. One request is
   ignored to begin with.
 - The minimum opening is a mechanical stop, so a damper can't stick below it.
+- A room is cold below 20.5 °C, warm above 24 and hot above 26, as its temperature is shown. Its
+  tile says so in a word as well as a color, on a phone too.
 - No test movement boosts the fan, since that would break the second rule.
 - A room has one fault at a time, and one test runs at a time. Starting a test starts the clock.
 - A day runs from 8:00 to 18:00, and nights are skipped. The numbers are chosen for teaching, and
