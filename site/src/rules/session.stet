@@ -75,10 +75,7 @@ pub fn Session.new() -> Session {
 pub fn Session.run(edit self, minutes: Size) {
   claim @floor.minute == old @floor.minute + minutes
 
-  for done in 0..minutes {
-    // The prover finds this by itself, but takes ten seconds to.
-    invariant @floor.minute == old @floor.minute + done
-
+  for _ in 0..minutes {
     moving = Place.all.filter(place => @floor.is_under_test(place))
     @advance()
     for place in moving { @note(findings.take_reading(@floor, place)) }
@@ -100,6 +97,7 @@ pub fn Session.start_trial(edit self, movement: Movement, place: Place) {
 
 fn Session.advance(edit self) {
   spec before = old @floor
+  claim @floor.minute == before.minute + 1
   claim @floor.controller.pressure == before.controller.pressure_after(before.counted_requests())
 
   // The record has the ballots that the rooms really cast, and its past isn't rewritten.
