@@ -34,3 +34,14 @@ test "a movement costs what the meter then shows" {
   cost = of_movement(untested.floor, movement, :legal)
   expect F64(cost).is_near(metered(tested, untested, 45), 0.5)
 }
+
+test "three heaters that each send one request don't hide each other's cost" {
+  heated: List<Place> = [:library, :legal, :director]
+  var session = Session()
+  for place in heated { session.set_fault(place, :heater(2500)) }
+  session.run(240)
+  expect session.floor.controller.pressure == 400 and session.floor.counted_requests() == 3
+  for place in heated {
+    expect of_vote(session.floor, place, suspects.starved(session.history)) > 500
+  }
+}

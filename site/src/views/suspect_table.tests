@@ -38,3 +38,23 @@ test "a quiet room is listed for as long as it's excluded" {
   tab.click("Exclude from the vote")
   expect shown(tab, names)[6..] == ["12. Print room"]
 }
+
+test "two rooms that only outvote the ignored number together each cost what excluding it saves" {
+  tab = open_paused()
+  tab.click(tile(:sales))
+  tab.click("Stick the damper")
+  tab.type("Requests to ignore", "3")
+  tab.click("Skip an hour")
+  expect shown(tab, ".headline h2") == ["Boardroom and Sales are driving the fan"]
+
+  var voting = opening_session()
+  voting.set_fault(:sales, :stuck(25))
+  voting.set_ignored(3)
+  voting.run(60)
+  var excluded = copy voting
+  excluded.set_excluded(:sales, true)
+  voting.run(120)
+  excluded.run(120)
+  saved = costs.watt_hours(voting.wasted_watt_minutes - excluded.wasted_watt_minutes)
+  expect saved > 500 and shown(tab, ".suspects strong")[..2] == [words.energy(saved); 2]
+}
