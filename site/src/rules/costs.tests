@@ -1,3 +1,5 @@
+import ./controller { Ignored }
+import ./faults { Kind }
 import ./session { Session }
 import ./suspects
 
@@ -44,4 +46,41 @@ test "three heaters that each send one request don't hide each other's cost" {
   for place in heated {
     expect of_vote(session.floor, place, suspects.starved(session.history)) > 500
   }
+}
+
+type Minutes = Int where 0 <= it <= 200
+
+// A floor on which any of the rooms may have been given a fault, some time ago.
+data Damage { faults: List<(Place, Kind)>, ignored: Ignored, minutes: Minutes }
+
+fn Damage.session(self) -> Session {
+  var session = Session()
+  session.set_ignored(@ignored)
+  for (place, kind) in @faults { session.set_fault(place, kind.typical) }
+  session.run(@minutes)
+  session
+}
+
+fn saved_by_excluding(session: Session, places: [Place]) -> F64 {
+  var excluded = session
+  for place in places { excluded.set_excluded(place, true) }
+  metered(session, excluded, 120)
+}
+
+test "no vote is priced below what excluding its room saves" (damage: Damage) {
+  session = damage.session()
+  for place in Place.all {
+    cost = of_vote(session.floor, place, suspects.starved(session.history))
+    expect F64(cost) >= saved_by_excluding(session, [place]) - 0.5
+  }
+}
+
+// A floor's own hunting is worth up to about 100 Wh, so this looks only at a waste well above that.
+test "when faulty rooms waste much together, one of them is priced high" (damage: Damage) {
+  session = damage.session()
+  faulty = Place.all.filter(place => session.floor.room(place).fault is not none)
+  waste = saved_by_excluding(session, faulty)
+  starved = suspects.starved(session.history)
+  expect waste < 700.0
+    or faulty.any(place => F64(of_vote(session.floor, place, starved)) > waste / 3.0)
 }
