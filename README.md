@@ -76,7 +76,9 @@ a number and isn't negative are checked at run time, and it's only tested that n
 
 - "The fan energy that each one costs" could mean each suspect or each movement, so it shows both.
   A cost comes from running the floor ahead with the thing and without it, so it can be negative.
-  A vote is priced with any other starved room left out, so the costs don't add up to a total.
+- A vote's price is at least what excluding its room would save. Where other faulty rooms would hold
+  the fan up anyway, it's priced with those left out. So the prices don't add up to a total, and
+  excluding just one of several faulty rooms may save nothing.
 - A room sends one, two or three requests a minute, by how short of air it is. One request is
   ignored to begin with.
 - The minimum opening is a mechanical stop, so a damper can't stick below it.

@@ -10,15 +10,23 @@ const vote_minutes = 120
 // This is long enough for a room to recover from a test.
 pub const movement_minutes = 45
 
-// The watt-hours that a room's vote will cost. Two starved rooms would each hide the other's cost,
-// since either could hold the fan up alone, so the others are left out of both runs.
-pub fn of_vote(floor: Floor, place: Place, starved: [Place]) -> Int {
-  var unheard = floor
-  for other in starved { unheard.set_excluded(other, true) }
-  unheard.set_excluded(place, true)
-  var heard = unheard
+// The watt-hours that a room's vote will cost, which is at least what excluding it would save. Two
+// faulty rooms hide each other's cost if either could hold the fan up alone, so the vote is also
+// priced with the others hushed.
+pub fn of_vote(floor: Floor, place: Place) -> Int {
+  others = Place.all.filter(other => {
+    other != place and floor.room(other).fault is not none and not floor.is_excluded(other)
+  })
+
+  watt_hours(max(added_by_vote(floor, place, []), added_by_vote(floor, place, others)))
+}
+
+// This is in watt-minutes.
+fn added_by_vote(floor: Floor, place: Place, hushed: [Place]) -> Int {
+  var heard = floor, unheard = floor
   heard.set_excluded(place, false)
-  watt_hours(energy_ahead(heard, vote_minutes) - energy_ahead(unheard, vote_minutes))
+  unheard.set_excluded(place, true)
+  energy_ahead(heard, vote_minutes, hushed) - energy_ahead(unheard, vote_minutes, hushed)
 }
 
 // The watt-hours that a test would cost if it began now. It's negative if the test saves energy.
@@ -29,14 +37,27 @@ pub fn of_movement(floor: Floor, movement: Movement, place: Place) -> Int {
 }
 
 // This is in watt-minutes.
-fn energy_ahead(take floor: Floor, minutes: Size) -> Int {
+fn energy_ahead(take floor: Floor, minutes: Size, hushed: [Place] = []) -> Int {
   var total = 0
   for _ in 0..minutes {
     total += floor.air.fan_watts()
+    hush(edit floor, hushed)
     floor.advance()
   }
 
   total
+}
+
+// Keeps some rooms from winning the next vote by themselves. Those whose requests fit within the
+// ignored number are still counted, since another room may only win with their help.
+fn hush(edit floor: Floor, places: [Place]) {
+  var spare: Int = floor.controller.ignored
+  for place in places {
+    requests = floor.requests_from(place)
+    fits = requests <= spare
+    floor.set_excluded(place, not fits)
+    if fits { spare -= requests }
+  }
 }
 
 pub fn watt_hours(watt_minutes: Int) -> Int {

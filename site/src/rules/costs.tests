@@ -1,7 +1,6 @@
 import ./controller { Ignored }
 import ./faults { Kind }
 import ./session { Session }
-import ./suspects
 
 // The watt-hours by which one session's meter ends up ahead of another's.
 fn metered(take dearer: Session, take cheaper: Session, minutes: Size) -> F64 {
@@ -14,18 +13,16 @@ test "a vote costs what excluding the room then saves" {
   voting = Session.with_fault(:sales, :stuck(25), 30, 90)
   var excluded = voting
   excluded.set_excluded(:sales, true)
-  cost = of_vote(voting.floor, :sales, [:sales])
+  cost = of_vote(voting.floor, :sales)
   expect cost > 500 and F64(cost).is_near(metered(voting, excluded, 120), 0.5)
-  expect of_vote(excluded.floor, :sales, [:sales]) == cost
+  expect of_vote(excluded.floor, :sales) == cost
 }
 
 test "two faulty rooms don't hide each other's cost" {
   var session = Session.with_fault(:sales, :stuck(25), 30, 0)
   session.set_fault(:legal, :crushed(85))
   session.run(90)
-  starved = suspects.starved(session.history)
-  expect starved == [:legal, :sales]
-  for place in starved { expect of_vote(session.floor, place, starved) > 500 }
+  for place in [Place.legal, Place.sales] { expect of_vote(session.floor, place) > 500 }
 }
 
 test "a movement costs what the meter then shows" {
@@ -43,9 +40,7 @@ test "three heaters that each send one request don't hide each other's cost" {
   for place in heated { session.set_fault(place, :heater(2500)) }
   session.run(240)
   expect session.floor.controller.pressure == 400 and session.floor.counted_requests() == 3
-  for place in heated {
-    expect of_vote(session.floor, place, suspects.starved(session.history)) > 500
-  }
+  for place in heated { expect of_vote(session.floor, place) > 500 }
 }
 
 type Minutes = Int where 0 <= it <= 200
@@ -70,7 +65,7 @@ fn saved_by_excluding(session: Session, places: [Place]) -> F64 {
 test "no vote is priced below what excluding its room saves" (damage: Damage) {
   session = damage.session()
   for place in Place.all {
-    cost = of_vote(session.floor, place, suspects.starved(session.history))
+    cost = of_vote(session.floor, place)
     expect F64(cost) >= saved_by_excluding(session, [place]) - 0.5
   }
 }
@@ -80,7 +75,23 @@ test "when faulty rooms waste much together, one of them is priced high" (damage
   session = damage.session()
   faulty = Place.all.filter(place => session.floor.room(place).fault is not none)
   waste = saved_by_excluding(session, faulty)
-  starved = suspects.starved(session.history)
-  expect waste < 700.0
-    or faulty.any(place => F64(of_vote(session.floor, place, starved)) > waste / 3.0)
+  expect waste < 700.0 or faulty.any(place => F64(of_vote(session.floor, place)) > waste / 3.0)
+}
+
+test "each of twelve crushed ducts is priced high, however many requests are ignored" {
+  faults = Place.all.map(place => (place, Kind.crushed))
+  session = Damage { faults, ignored: each(0..=8), minutes: 90 }.session()
+  for place in Place.all { expect of_vote(session.floor, place) > 400 }
+}
+
+test "two ducts that have only just been crushed are priced high" {
+  faults = [(Place.support, Kind.crushed), (Place.sales, Kind.crushed)]
+  session = Damage { faults, ignored: 0, minutes: 0 }.session()
+  for (place, _) in faults { expect of_vote(session.floor, place) > 500 }
+}
+
+test "no sound room is charged for a faulty one" {
+  faulty = each(Place.all)
+  floor = Session.with_fault(faulty, each(Kind.all).typical, 30, 90).floor
+  for place in Place.all { expect (of_vote(floor, place) > 100) == (place == faulty) }
 }

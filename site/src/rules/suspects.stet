@@ -64,12 +64,6 @@ pub fn listed(session: Session) -> List<Ranked> {
   rows
 }
 
-// The rooms that have lately been so short of air as to send more than one request.
-pub fn starved(history: [Sample]) -> List<Place> {
-  samples = latest(history, ranking_minutes)
-  Place.all.filter(place => samples.any(sample => sample.requests_from(place) > 1))
-}
-
 pub type Situation = driven_by(List<Place>) | easing | uncomfortable(List<Place>) | settled
 
 // The controller hunts up and down by itself, so a smaller gap from the twin means nothing.

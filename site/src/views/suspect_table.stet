@@ -37,7 +37,7 @@ pub view SuspectTable() {
     </data_table.Table>
     <p class="hint">
       "A vote's cost is the fan energy that counting it adds over the next two hours, with any "
-      "other starved room left out."
+      "other faulty room that would hide that cost left out."
     </p>
   </section>
 }
@@ -72,9 +72,6 @@ view Cell(entry: Entry, field: Str) {
         if room.comfort() != :comfortable { " {words.feeling(room.comfort())}" }
       </span>
     }
-    else => {
-      starved = suspects.starved(console.session.history)
-      <strong>{words.energy(costs.of_vote(console.floor, place, starved))}</strong>
-    }
+    else => <strong>{words.energy(costs.of_vote(console.floor, place))}</strong>
   }
 }

@@ -8,7 +8,7 @@ const names = ".suspects tbody button"
 
 test "the faulty room is first, with its requests, its discomfort and its cost" {
   tab = open_paused()
-  cost = "{costs.of_vote(opening_session().floor, :boardroom, []).with_commas()} Wh"
+  cost = "{costs.of_vote(opening_session().floor, :boardroom).with_commas()} Wh"
   expect shown(tab, first_row) == ["1. Boardroom", "90", "100%", "27.2° Hot", cost]
   tab.click("Exclude from the vote")
   expect shown(tab, first_row) == ["1. Boardroom No vote", "90", "100%", "27.2° Hot", cost]
@@ -25,7 +25,7 @@ test "a milder fault ranks second, at a cost of its own, and its row chooses the
   var session = opening_session()
   session.set_fault(:library, :heater(2500))
   session.run(60)
-  cost = costs.of_vote(session.floor, :library, [:boardroom])
+  cost = costs.of_vote(session.floor, :library)
   expect cost > 300 and shown(tab, ".suspects strong")[1] == "{cost} Wh"
   tab.click("2. Library")
   expect shown(tab, ".room-panel h2") == ["Library"]
