@@ -1,5 +1,5 @@
-import test_tabs
-import ../helpers { open_paused, opening_session, shown }
+import test_tabs { wait }
+import ../helpers { open_paused, opening_session, shown, tile }
 
 with test_tabs
 
@@ -39,4 +39,16 @@ test "a floor that uses less than its twin has saved energy" {
   tab.type("Requests to ignore", "8")
   tab.click("Skip an hour")
   expect shown(tab, ".figures dt")[1] == "Saved so far"
+}
+
+test "the headline doesn't say that the fan is easing when this minute's vote will raise it" {
+  tab = open_paused()
+  tab.click("Repair")
+  tab.click("Run")
+  wait(6.1s)
+  tab.click(tile(:legal))
+  tab.click("Crush the duct")
+  wait(2.5s)
+  expect shown(tab, ".vote .outcome") == ["The pressure will rise by 10 Pa."]
+  expect shown(tab, ".headline h2") == ["Legal is driving the fan"]
 }
