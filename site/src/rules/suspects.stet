@@ -85,6 +85,16 @@ pub fn situation(session: Session) -> Situation {
     }
   }
 
+  // The headline agrees with this minute's vote. If that's won, its winners are the ones named.
+  spec is_won = session.floor.counted_requests() > session.floor.controller.ignored
+  claim not (is_won and result is :easing)
+  claim every place: Place {
+    if is_won and result is :driven_by(places) {
+      places.has(place)
+        == (session.floor.requests_from(place) > 0 and not session.floor.is_excluded(place))
+    }
+  }
+
   floor = session.floor
   if floor.controller.pressure >= session.twin.controller.pressure + telling_gap {
     rooms = drivers(session)
