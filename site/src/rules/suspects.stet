@@ -105,9 +105,26 @@ pub fn situation(session: Session) -> Situation {
   if suffering.is_empty() { :settled } else { :uncomfortable(suffering) }
 }
 
-// The rooms behind the latest vote that would still raise the pressure, as things are set now.
+// The rooms behind this minute's vote if it will raise the pressure, or else behind the latest vote
+// that would still raise it, as things are set now.
 fn drivers(session: Session) -> List<Place> {
-  controller = session.floor.controller
+  spec is_won = session.floor.counted_requests() > session.floor.controller.ignored
+  claim not (is_won and result.is_empty())
+  claim every place: Place { not (result.has(place) and session.floor.is_excluded(place)) }
+  claim every place: Place {
+    if is_won and not session.floor.is_excluded(place) {
+      result.has(place) == (session.floor.requests_from(place) > 0)
+    }
+  }
+
+  floor = session.floor
+  controller = floor.controller
+  if floor.counted_requests() > controller.ignored {
+    return Place.all.filter(
+      place => floor.requests_from(place) > 0 and not floor.is_excluded(place)
+    )
+  }
+
   samples = latest(session.history, driving_minutes)
   rise = samples.last_where(sample => controller.count(sample.ballots) > controller.ignored)
     else return []
