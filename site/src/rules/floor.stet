@@ -95,6 +95,10 @@ pub fn Floor.advance(edit self) {
     identical(@rooms[i], before.after_minute(old @minute, (old self).flow_to(before.place), held))
   }
 
+  // Time alone starts no test, and neither makes nor mends a fault.
+  claim if old @trial is none { @trial is none }
+  claim every i, room in @rooms { room.fault == (old @rooms)[i].fault }
+
   rooms = @rooms.map(room => @room_after_minute(room))
   @controller.hold_vote(@ballots())
   @air = air_in(rooms, @controller.pressure)

@@ -63,6 +63,8 @@ pub type Session {
   // The twin keeps the same time, and nothing that the trainee does reaches it.
   claim @twin.minute == @floor.minute
   claim every method except [run, advance] { identical(@twin, old @twin) }
+  claim @twin.controller.ignored == 1 and @twin.controller.excluded.is_empty()
+  claim @twin.trial is none and @twin.rooms.all(room => room.fault is none)
 
 pub fn Session.new() -> Session {
   start = Floor()
@@ -99,6 +101,13 @@ fn Session.advance(edit self) {
   spec before = old @floor
   claim @floor.minute == before.minute + 1
   claim @floor.controller.pressure == before.controller.pressure_after(before.counted_requests())
+
+  // The twin goes by its own vote and its own air.
+  spec twin = old @twin
+  claim @twin.controller.pressure == twin.controller.pressure_after(twin.counted_requests())
+  claim every i, room in twin.rooms {
+    identical(@twin.rooms[i], room.after_minute(twin.minute, twin.flow_to(room.place), none))
+  }
 
   // The record has the ballots that the rooms really cast, and its past isn't rewritten.
   claim @history[@history.size - 1].ballots == before.ballots()
