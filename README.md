@@ -61,16 +61,36 @@ Press `?` for a short guide and the keys. Nothing is saved between visits.
   panel at a laptop's width and a phone's. site/test/colors.mjs checks the painted colors in those
   places, for one room of each kind.
 
-It's also proved that the ranking has every room once, in order of its score, that the trainee's
-faults, tests and settings don't touch the sound floor that waste is measured against, and that a
-mystery accepts just the right room and cause.
+These are proved too.
+
+- The ranking has every room once, in order of its score.
+- When this minute's vote counts more requests than it ignores, the headline doesn't say that the fan
+  is easing. If it names rooms as driving the fan then, they're just the rooms whose requests count.
+- The sound floor that waste is measured against never has a fault, a test or a changed setting, and
+  goes by its own vote and its own air.
+- A mystery accepts just the room and the cause that it drew.
 
 The proofs stop at the page's state. That each control makes the right change, and all that the page
-draws, is only tested. So are adding up a room's score, naming the right room as the fan's driver,
-the heat model, the energy costs and what the test movements find.
+draws, is only tested. So are adding up a room's score, the order in which suspects are listed, when
+the headline turns to the fan and whom it names between won votes, putting a mystery's fault in its
+room, the heat model, the energy costs and what the test movements find.
 
 The proofs are about calls that return. Indexes, overflow, the ranges of numbers and that a flow is
 a number and isn't negative are checked at run time, and it's only tested that none of those fails.
+
+## Open questions for the owner
+
+- **Should a repair clear a room's name at once?** The headline looks back ten minutes, so that it
+  doesn't flicker while the pressure hunts. So a repaired room is still "driving the fan" for up to
+  ten minutes as the pressure falls, which is five seconds at normal speed.
+- **Should a damper that's stuck open be a suspect?** Its room is shown as cold, and it wastes
+  energy, but it sends no requests, so it isn't listed. The ranking could count surplus air as well.
+- **Should a sound room's vote be priced while a faulty room holds the fan up?** It's priced as if
+  that room were left out, so a room with no requests can show a few tens of watt-hours. The
+  alternative is to show 0 Wh, which is what excluding it would save just then.
+- **May a new session begin at a higher pressure?** "Start over" goes to 220 Pa with no requests,
+  even from 160 Pa, and a mystery begins with the fan already driven up. Both reset the clock and
+  the chart, so they aren't treated as a rise. The alternative is to carry the pressure over.
 
 ## What I decided where the brief is silent
 
