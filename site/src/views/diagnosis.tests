@@ -55,6 +55,17 @@ test "the debrief counts only this mystery's time, mistakes and tests" {
   expect shown(tab, ".clock") == ["Day 1 10:40"] and tab.count(css(".fault")) == 0
 }
 
+test "solving a mystery clears its room's name, as a repair does" {
+  tab = open_paused()
+  tab.click("Mystery fault")
+  choose_top_suspect(tab)
+  cause = sweep(tab)
+  expect shown(tab, ".headline h2") == ["{shown(tab, ".room-panel h2")[0]} is driving the fan"]
+  tab.click(cause)
+  tab.click("Back to the floor")
+  expect shown(tab, ".headline h2") == ["The fan is easing down"]
+}
+
 test "giving up shows the fault, and leaves it to be repaired" {
   tab = open_paused()
   tab.click("Mystery fault")

@@ -1,4 +1,4 @@
-import test_tabs { wait }
+import test_tabs { css, wait }
 import ../helpers { open_paused, opening_session, shown, tile }
 
 with test_tabs
@@ -51,4 +51,53 @@ test "the headline doesn't say that the fan is easing when this minute's vote wi
   wait(2.5s)
   expect shown(tab, ".vote .outcome") == ["The pressure will rise by 10 Pa."]
   expect shown(tab, ".headline h2") == ["Legal is driving the fan"]
+}
+
+test "a repair clears the room's name at once, and its record stays" {
+  tab = open_paused()
+  lane = css("[data-lane=boardroom] .spell:last-child")
+  charted = tab.attribute(lane, "d")
+  tab.click("Repair")
+  expect shown(tab, ".headline h2") == ["The fan is easing down"]
+  expect shown(tab, ".fan .reading") == ["400 Pa"]
+  expect shown(tab, ".tally") == ["1 request, ignoring 1"]
+  expect shown(tab, ".suspects tr:first-child :is(.link, .asked, .feels)")
+    == ["1. Boardroom", "90", "27.2° Hot"]
+  expect charted != "" and tab.attribute(lane, "d") == charted
+
+  tab.click("Run")
+  wait(0.1s)
+  for minute in 1..=10 {
+    wait(0.5s)
+    expect shown(tab, ".clock") == ["Day 1 11:{minute.zero_pad(2)}"]
+    expect shown(tab, ".headline h2") == ["The fan is easing down"]
+  }
+
+  expect shown(tab, ".fan .reading") == ["360 Pa"]
+}
+
+test "easing a fault isn't a repair, and nor is changing its kind" {
+  tab = open_paused()
+  tab.type("Stuck opening", "100")
+  expect shown(tab, ".tally") == ["1 request, ignoring 1"]
+  expect shown(tab, ".headline h2") == ["Boardroom is driving the fan"]
+  tab.click("Add a heater")
+  expect shown(tab, ".tally") == ["1 request, ignoring 1"]
+  expect shown(tab, ".headline h2") == ["Boardroom is driving the fan"]
+}
+
+test "a repaired room is named while it still helps to win the vote" {
+  tab = open_paused()
+  tab.click(tile(:support))
+  tab.click("Stick the damper")
+  tab.type("Stuck opening", "30")
+  tab.click("Skip an hour")
+  tab.click(tile(:boardroom))
+  tab.click("Repair")
+  expect shown(tab, ".tally") == ["4 requests, ignoring 1"]
+  expect shown(tab, ".headline h2") == ["Boardroom and Support are driving the fan"]
+  tab.click("Run")
+  wait(5.6s)
+  expect shown(tab, ".clock") == ["Day 1 12:11"]
+  expect shown(tab, ".headline h2") == ["Support is driving the fan"]
 }
