@@ -30,6 +30,8 @@ pub type Session {
   pub readonly twin: Floor,
   pub readonly history: List<Sample>,
   pub readonly wasted_watt_minutes: Int = 0,
+  // The minute of each room's latest repair.
+  pub readonly repaired_at: Map<Place, Size> = Map(),
   readings: List<Reading> = [],
 }
   // Whatever the trainee does, the pressure changes only at a recorded vote, and it rises only if
@@ -60,6 +62,9 @@ pub type Session {
   claim every method except [set_excluded] {
     identical(@floor.controller.excluded, old @floor.controller.excluded)
   }
+  // A repair is neither forgotten nor dated ahead, so each later vote comes after it.
+  claim every method except [set_fault] { identical(@repaired_at, old @repaired_at) }
+  claim every _, minute in @repaired_at { minute <= @floor.minute }
   // The twin keeps the same time, and nothing that the trainee does reaches it.
   claim @twin.minute == @floor.minute
   claim every method except [run, advance] { identical(@twin, old @twin) }
@@ -109,6 +114,9 @@ fn Session.advance(edit self) {
     identical(@twin.rooms[i], room.after_minute(twin.minute, twin.flow_to(room.place), none))
   }
 
+  // The new vote comes after every repair so far.
+  claim every place: Place { not @is_repaired_since(@history[@history.size - 1], place) }
+
   // The record has the ballots that the rooms really cast, and its past isn't rewritten.
   claim @history[@history.size - 1].ballots == before.ballots()
   claim every back in 1..@history.size {
@@ -138,8 +146,26 @@ fn Session.advance(edit self) {
 
 // What the tests found in the room no longer holds, so it's forgotten.
 pub fn Session.set_fault(edit self, place: Place, fault: Fault?) {
+  // Taking a fault away is a repair, of that room alone. Changing a fault isn't one.
+  claim every other: Place {
+    if other == place and fault is none {
+      @repaired_at.get(other) == @floor.minute
+    } else {
+      @repaired_at.get(other) == (old @repaired_at).get(other)
+    }
+  }
+
+  // Every vote on record comes before the repair.
+  claim if fault is none { @history.all(sample => @is_repaired_since(sample, place)) }
+
   @floor.set_fault(place, fault)
   @readings.retain(reading => reading.place != place)
+  if fault is none { @repaired_at[place] = @floor.minute }
+}
+
+// A sample's vote was held in the minute before it, so a repair at its own minute came later.
+pub fn Session.is_repaired_since(self, sample: Sample, place: Place) -> Bool {
+  @repaired_at.get(place) is some(minute) and minute >= sample.minute
 }
 
 pub fn Session.set_ignored(edit self, ignored: Ignored) {

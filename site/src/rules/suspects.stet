@@ -72,6 +72,12 @@ const telling_gap = 40
 // A room that holds the pressure steady wins only some of the votes, so several are looked at.
 const driving_minutes = 10
 
+spec fn has_asked_since_repair(session: Session, place: Place) -> Bool {
+  latest(session.history, driving_minutes).any(sample => {
+    sample.requests_from(place) > 0 and not session.is_repaired_since(sample, place)
+  })
+}
+
 pub fn situation(session: Session) -> Situation {
   // No room's discomfort is left out, whether or not it has a vote, and one that has no vote is
   // never blamed for the fan.
@@ -92,6 +98,13 @@ pub fn situation(session: Session) -> Situation {
     if is_won and result is :driven_by(places) {
       places.has(place)
         == (session.floor.requests_from(place) > 0 and not session.floor.is_excluded(place))
+    }
+  }
+
+  // A room is named only for requests that it has made since it was last repaired.
+  claim every place: Place {
+    if result is :driven_by(places) and places.has(place) {
+      (is_won and session.floor.requests_from(place) > 0) or has_asked_since_repair(session, place)
     }
   }
 

@@ -1,5 +1,5 @@
 import ./controller { Ballot }
-import ./faults { Kind }
+import ./faults { Fault, Kind }
 
 fn votes(count: Size, ballots: List<Ballot>) -> List<Sample> {
   commands = [40, 41, 42, 43, 44, 90, 46, 47, 48, 49, 50, 51]
@@ -55,4 +55,60 @@ test "every room that has asked is listed, in the ranking's order" {
   rows = listed(session)
   expect rows.map(row => row.rank) == [1, 2, 3, 4, 5, 6, 7, 8, 9]
   expect rows.map(row => row.suspect) == rank(session.history)[..9]
+}
+
+// The steps keep to three rooms and to small numbers, so that most of them change the headline.
+const troubled: List<Place> = [:boardroom, :support, :legal]
+
+type Troubled = Int where 0 <= it <= 2
+type Few = Int where 0 <= it <= 6
+
+type Step =
+  | wait(Few)
+  | repair(Troubled)
+  | damage(Troubled, Fault)
+  | ignore(Few)
+  | exclude(Troubled, Bool)
+
+fn requests_now(session: Session) -> List<Int> {
+  Place.all.map(place => Int(session.floor.requests_from(place)))
+}
+
+// Whom to name, by this minute's vote and a diary of the earlier ones.
+fn blamed(session: Session, diary: List<List<Int>>) -> List<Place> {
+  voters = Place.all.filter(place => not session.floor.is_excluded(place))
+  for vote in [requests_now(session)] + diary.reversed()[..min(diary.size, 10)] {
+    if voters.sum(place => vote[Int(place)]) > session.floor.controller.ignored {
+      return voters.filter(place => vote[Int(place)] > 0)
+    }
+  }
+
+  []
+}
+
+test "the headline goes by a diary from which each repair erases its room" (steps: List<Step>) {
+  var session = Session(), diary = List<List<Int>>()
+  for place in troubled { session.set_fault(place, :stuck(25)) }
+  session.run(60)
+  for step in [Step.wait(5), Step.wait(5)] + steps {
+    match step {
+      :wait(minutes) => for _ in 0..minutes {
+        diary.push(requests_now(session))
+        session.run(1)
+      }
+      :repair(i) => {
+        session.set_fault(troubled[i], none)
+        for edit vote in diary { vote[Int(troubled[i])] = 0 }
+      }
+      :damage(i, fault) => session.set_fault(troubled[i], fault)
+      :ignore(count) => session.set_ignored(count)
+      :exclude(i, is_excluded) => session.set_excluded(troubled[i], is_excluded)
+    }
+
+    match situation(session) {
+      :driven_by(places) => expect places == blamed(session, diary)
+      :easing => expect blamed(session, diary).is_empty()
+      else => expect session.floor.controller.pressure < session.twin.controller.pressure + 40
+    }
+  }
 }
