@@ -61,6 +61,14 @@ Press `?` for a short guide and the keys. Nothing is saved between visits.
   panel at a laptop's width and a phone's. site/test/colors.mjs checks the painted colors in those
   places, for one room of each kind.
 
+**A room is named as driving the fan only for requests that it made since it was last repaired.**
+
+- *Proved.* A named room is asking in this minute's vote, or asked in one of the last ten that came
+  after its latest repair. Taking a fault away dates a repair of that room alone, after every vote
+  on record and before every later one. Changing a fault doesn't, and neither rewrites a vote.
+- *Only tested.* Which of the earlier votes counts as won, and that all of its winners are named.
+  Generated sessions are compared with a diary of votes, from which each repair erases its room.
+
 These are proved too.
 
 - The ranking has every room once, in order of its score.
@@ -72,17 +80,14 @@ These are proved too.
 
 The proofs stop at the page's state. That each control makes the right change, and all that the page
 draws, is only tested. So are adding up a room's score, the order in which suspects are listed, when
-the headline turns to the fan and whom it names between won votes, putting a mystery's fault in its
-room, the heat model, the energy costs and what the test movements find.
+the headline turns to the fan, putting a mystery's fault in its room, the heat model, the energy
+costs and what the test movements find.
 
 The proofs are about calls that return. Indexes, overflow, the ranges of numbers and that a flow is
 a number and isn't negative are checked at run time, and it's only tested that none of those fails.
 
 ## Open questions for the owner
 
-- **Should a repair clear a room's name at once?** The headline looks back ten minutes, so that it
-  doesn't flicker while the pressure hunts. So a repaired room is still "driving the fan" for up to
-  ten minutes as the pressure falls, which is five seconds at normal speed.
 - **Should a damper that's stuck open be a suspect?** Its room is shown as cold, and it wastes
   energy, but it sends no requests, so it isn't listed. The ranking could count surplus air as well.
 - **Should a sound room's vote be priced while a faulty room holds the fan up?** It's priced as if
@@ -99,6 +104,11 @@ a number and isn't negative are checked at run time, and it's only tested that n
 - A vote's price is at least what excluding its room would save. Where other faulty rooms would hold
   the fan up anyway, it's priced with those left out. So the prices don't add up to a total, and
   excluding just one of several faulty rooms may save nothing.
+- Between won votes the headline looks back ten minutes, so that it doesn't flicker as the pressure
+  hunts. It counts nothing that a room asked before its latest repair, either to decide whether a
+  vote was won or to name rooms. Solving a mystery is a repair, and changing a fault's kind or
+  severity isn't. Later requests count like any room's, so a repaired room that's still hot can be
+  named. The ranking, the chart and the recorded votes keep the room's whole past.
 - A room sends one, two or three requests a minute, by how short of air it is. One request is
   ignored to begin with.
 - The minimum opening is a mechanical stop, so a damper can't stick below it.

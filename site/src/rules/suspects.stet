@@ -119,7 +119,7 @@ pub fn situation(session: Session) -> Situation {
 }
 
 // The rooms behind this minute's vote if it will raise the pressure, or else behind the latest vote
-// that would still raise it, as things are set now.
+// that would still raise it, as things are set now and without what a room asked before its repair.
 fn drivers(session: Session) -> List<Place> {
   spec is_won = session.floor.counted_requests() > session.floor.controller.ignored
   claim not (is_won and result.is_empty())
@@ -139,7 +139,14 @@ fn drivers(session: Session) -> List<Place> {
   }
 
   samples = latest(session.history, driving_minutes)
-  rise = samples.last_where(sample => controller.count(sample.ballots) > controller.ignored)
-    else return []
-  Place.all.filter(place => rise.requests_from(place) > 0 and not controller.excluded.has(place))
+  rise = samples.last_where(sample => {
+    standing = sample.ballots.filter(ballot => not session.is_repaired_since(sample, ballot.place))
+    controller.count(standing) > controller.ignored
+  }) else return []
+
+  Place.all.filter(place => {
+    rise.requests_from(place) > 0
+      and not controller.excluded.has(place)
+      and not session.is_repaired_since(rise, place)
+  })
 }
