@@ -1,4 +1,4 @@
-import test_tabs
+import test_tabs { css }
 import ../helpers { open_paused, opening_session, shown, tile }
 
 with test_tabs
@@ -57,4 +57,31 @@ test "two rooms that only outvote the ignored number together each cost what exc
   excluded.run(120)
   saved = costs.watt_hours(voting.wasted_watt_minutes - excluded.wasted_watt_minutes)
   expect saved > 500 and shown(tab, ".suspects strong")[..2] == [words.energy(saved); 2]
+}
+
+test "a cold room is listed at its true rank, until it's comfortable again" {
+  tab = open_paused()
+  tab.click("Start over")
+  tab.click("Pause")
+  tab.click(tile(:print_room))
+  tab.click("Stick the damper")
+  tab.type("Stuck opening", "100")
+  for _ in 0..3 { tab.click("Skip an hour") }
+  expect shown(tab, ".headline h2") == ["Print room is uncomfortable"]
+  expect shown(tab, names) == [
+    "1. Classroom",
+    "2. Boardroom",
+    "3. Accounts",
+    "4. Support",
+    "5. Reception",
+    "6. Director",
+    "12. Print room",
+  ]
+  expect shown(tab, ".suspects tbody tr:last-child > *")
+    == ["12. Print room", "0", "20%", "20.3° Cold", "0 Wh"]
+
+  tab.click("Repair")
+  expect shown(tab, names).has("12. Print room")
+  tab.click("Skip an hour")
+  expect shown(tab, names).size == 6 and not tab.has_text(css(".suspects tbody"), "Print room")
 }
