@@ -49,12 +49,26 @@ pub fn listed(session: Session) -> List<Ranked> {
     if session.floor.is_excluded(place) { result.any(row => row.suspect.place == place) }
   }
 
+  // So does a room that's uncomfortable, since a cold one never asks for anything.
+  claim every place: Place {
+    if session.floor.room(place).comfort() != :comfortable {
+      result.any(row => row.suspect.place == place)
+    }
+  }
+
+  // Whichever rooms are left out, each row has its true rank, and they're in that order.
+  claim every row in result { rank(session.history).get(row.rank - 1) == row.suspect }
+  claim every i in 1..result.size { result[i - 1].rank < result[i].rank }
+
   var rows = List<Ranked>()
   ranking = rank(session.history)
   for i, suspect in ranking {
     invariant every seen in ranking[..i] {
       if session.floor.is_excluded(seen.place) { rows.any(row => row.suspect.place == seen.place) }
     }
+
+    invariant every row in rows { row.rank <= i and ranking.get(row.rank - 1) == row.suspect }
+    invariant every at in 1..rows.size { rows[at - 1].rank < rows[at].rank }
 
     if i < fewest_listed or suspect.asked > 0 or session.floor.is_excluded(suspect.place) {
       rows.push(Ranked { rank: i + 1, suspect })
