@@ -69,6 +69,12 @@ Press `?` for a short guide and the keys. Nothing is saved between visits.
 - *Only tested.* Which of the earlier votes counts as won, and that all of its winners are named.
   Generated sessions are compared with a diary of votes, from which each repair erases its room.
 
+**Every uncomfortable room is among the listed suspects.**
+
+- *Proved.* A room that's cold, warm or hot is in the list. Each row has its true rank, and the rows
+  are in the ranking's order.
+- *Only tested.* That the table draws that list, and drops a quiet room once it's comfortable.
+
 These are proved too.
 
 - The ranking has every room once, in order of its score.
@@ -79,17 +85,14 @@ These are proved too.
 - A mystery accepts just the room and the cause that it drew.
 
 The proofs stop at the page's state. That each control makes the right change, and all that the page
-draws, is only tested. So are adding up a room's score, the order in which suspects are listed, when
-the headline turns to the fan, putting a mystery's fault in its room, the heat model, the energy
-costs and what the test movements find.
+draws, is only tested. So are adding up a room's score, when the headline turns to the fan, putting a
+mystery's fault in its room, the heat model, the energy costs and what the test movements find.
 
 The proofs are about calls that return. Indexes, overflow, the ranges of numbers and that a flow is
 a number and isn't negative are checked at run time, and it's only tested that none of those fails.
 
 ## Open questions for the owner
 
-- **Should a damper that's stuck open be a suspect?** Its room is shown as cold, and it wastes
-  energy, but it sends no requests, so it isn't listed. The ranking could count surplus air as well.
 - **Should a sound room's vote be priced while a faulty room holds the fan up?** It's priced as if
   that room were left out, so a room with no requests can show a few tens of watt-hours. The
   alternative is to show 0 Wh, which is what excluding it would save just then.
@@ -109,6 +112,8 @@ a number and isn't negative are checked at run time, and it's only tested that n
   vote was won or to name rooms. Solving a mystery is a repair, and changing a fault's kind or
   severity isn't. Later requests count like any room's, so a repaired room that's still hot can be
   named. The ranking, the chart and the recorded votes keep the room's whole past.
+- The table lists the top six suspects, and any other room that has asked lately, is excluded or is
+  uncomfortable. Discomfort doesn't change a rank, so a room that's stuck open and cold may be last.
 - A room sends one, two or three requests a minute, by how short of air it is. One request is
   ignored to begin with.
 - The minimum opening is a mechanical stop, so a damper can't stick below it.

@@ -1,4 +1,5 @@
 // Ranks the rooms by how hard they've been asking, and says who's behind the present pressure.
+import ./floor { Floor }
 import ./places { Place }
 import ./session { Sample, Session }
 
@@ -42,6 +43,10 @@ const fewest_listed = 6
 // `rank` counts from 1.
 pub data Ranked { rank: Int, suspect: Suspect }
 
+fn needs_watching(floor: Floor, place: Place) -> Bool {
+  floor.is_excluded(place) or floor.room(place).comfort() != :comfortable
+}
+
 // The suspects that the page lists.
 pub fn listed(session: Session) -> List<Ranked> {
   // An excluded room stays listed even when it's quiet, so that it isn't forgotten.
@@ -64,13 +69,15 @@ pub fn listed(session: Session) -> List<Ranked> {
   ranking = rank(session.history)
   for i, suspect in ranking {
     invariant every seen in ranking[..i] {
-      if session.floor.is_excluded(seen.place) { rows.any(row => row.suspect.place == seen.place) }
+      if needs_watching(session.floor, seen.place) {
+        rows.any(row => row.suspect.place == seen.place)
+      }
     }
 
     invariant every row in rows { row.rank <= i and ranking.get(row.rank - 1) == row.suspect }
     invariant every at in 1..rows.size { rows[at - 1].rank < rows[at].rank }
 
-    if i < fewest_listed or suspect.asked > 0 or session.floor.is_excluded(suspect.place) {
+    if i < fewest_listed or suspect.asked > 0 or needs_watching(session.floor, suspect.place) {
       rows.push(Ranked { rank: i + 1, suspect })
     }
   }
