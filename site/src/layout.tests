@@ -48,3 +48,57 @@ test "a small phone keeps the test buttons within the room's panel" {
   tab.resize(320, 800)
   expect controls_fit(tab)
 }
+
+// A panel changes its layout by its own width, which rises and falls as the page's columns come and
+// go. So a cut can hide in a narrow band of widths, even on a laptop.
+fn widths_that_fail(tab: BrowserTab, holds: fn() -> Bool) -> List<Int> {
+  var failed = List<Int>()
+  var width = 320
+  while width <= 1600 {
+    tab.resize(width, 800)
+    if not holds() { failed.push(width) }
+    width += if width < 520 { 4 } else { 20 }
+  }
+
+  failed
+}
+
+test "the widest rows fit at every width" {
+  set_time_limit(180s)
+  tab = open_paused()
+  for (place, opening) in [(Place.boardroom, 30), (Place.support, 30), (Place.print_room, 100)] {
+    stick(tab, place, opening)
+  }
+
+  for _ in 0..2 { tab.click("Skip an hour") }
+  for place in [Place.boardroom, Place.print_room] {
+    tab.click(tile(place))
+    tab.click("Exclude from the vote")
+  }
+
+  expect shown(tab, ".suspects tbody tr:is(:first-child, :last-child)") == [
+    "1. Boardroom No vote 90 100% 25.8° Warm 1,178 Wh",
+    "12. Print room No vote 0 20% 18.1° Cold 0 Wh",
+  ]
+  expect widths_that_fail(tab, () => table_fits(tab)) == []
+}
+
+test "the room's controls fit at every width, with long prices or a wrong call" {
+  set_time_limit(180s)
+  tab = open_paused()
+  if each(false, true) {
+    tab.click("Mystery fault")
+    tab.click("Pause")
+    tab.click(tile(:print_room))
+    tab.click("Crushed duct")
+    expect shown(tab, ".miss") == ["No crushed duct in Print room."]
+  } else {
+    // The fan is about to climb again, so a test that silences the room saves a lot.
+    tab.click("Exclude from the vote")
+    for _ in 0..2 { tab.click("Skip an hour") }
+    tab.click("Exclude from the vote")
+    expect shown(tab, ".price") == ["saves 122 Wh", "costs 0 Wh", "saves 100 Wh", "costs 12 Wh"]
+  }
+
+  expect widths_that_fail(tab, () => controls_fit(tab)) == []
+}
