@@ -119,6 +119,10 @@ a number and isn't negative are checked at run time, and it's only tested that n
 - The minimum opening is a mechanical stop, so a damper can't stick below it.
 - A room is cold below 20.5 °C, warm above 24 and hot above 26, as its temperature is shown. Its
   tile says so in a word as well as a color, on a phone too.
+- From 320 pixels up, each suspect's rank, room, requests, temperature, discomfort, "No vote" mark
+  and cost can be read without scrolling sideways, and the room's controls stay within their panel's
+  padding. A row wraps only where it wouldn't fit. Below 360 pixels the table's letters are smaller,
+  and a test's price goes under its title. That's tested at widths from 320 to 1,600.
 - No test movement boosts the fan, since that would break the second rule.
 - A room has one fault at a time, and one test runs at a time. Starting a test starts the clock.
 - A day runs from 8:00 to 18:00, and nights are skipped. The numbers are chosen for teaching, and
