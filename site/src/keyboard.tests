@@ -68,3 +68,48 @@ test "a wrong call's button keeps the focus, and counts once" {
   tab.click("Give up")
   expect shown(tab, ".debrief dd")[1] == "1"
 }
+
+// In the mystery the faulty room is chosen, so one of the three calls is right.
+type Screen = opening | mystery | debrief
+
+fn open_on(screen: Screen) -> BrowserTab {
+  tab = open_paused()
+  if screen == :opening { return tab }
+  tab.click("Mystery fault")
+  tab.click("Pause")
+  tab.click(css(".suspects tbody tr:first-child button"))
+  if screen == :debrief { tab.click("Give up") }
+  tab
+}
+
+fn labels(tab: BrowserTab, buttons: Str) -> List<Text> {
+  shown(tab, buttons).filter(label => not label.is_blank())
+}
+
+test "no button leaves the keyboard without a focus, even once its dialog has closed" {
+  set_time_limit(180s)
+  var lost = List<Text>()
+  for screen in Screen.all {
+    buttons = if screen == :debrief { "dialog button" } else { "button" }
+    for i in 0..labels(open_on(screen), buttons).size {
+      tab = open_on(screen)
+      label = labels(tab, buttons)[i]
+      tab.focus(css(buttons, text: label))
+      tab.press("enter")
+      if tab.count(css("dialog")) > 0 { tab.press("escape") }
+      if not has_focus_within(tab, "body") { lost.push(label) }
+      tab.close()
+    }
+  }
+
+  expect lost == []
+}
+
+test "the focus stays in the suspects' panel when its row leaves the list" {
+  tab = open_paused()
+  tab.click(tile(:print_room))
+  tab.press("x")
+  tab.focus("12. Print room")
+  tab.press("x")
+  expect not tab.is_visible("12. Print room") and has_focus_within(tab, ".suspects")
+}
