@@ -123,6 +123,10 @@ a number and isn't negative are checked at run time, and it's only tested that n
   and cost can be read without scrolling sideways, and the room's controls stay within their panel's
   padding. A row wraps only where it wouldn't fit. Below 360 pixels the table's letters are smaller,
   and a test's price goes under its title. That's tested at widths from 320 to 1,600.
+- A test's button keeps the focus during and after its test, and so does a wrong call's. Both look
+  unavailable and are announced so, and pressing them does nothing. After Repair, or once a debrief
+  closes, the focus is on the heading over the room's fault controls, where Enter and Space do
+  nothing. A test presses every button with words on it, and checks that something has the focus.
 - No test movement boosts the fan, since that would break the second rule.
 - A room has one fault at a time, and one test runs at a time. Starting a test starts the clock.
 - A day runs from 8:00 to 18:00, and nights are skipped. The numbers are chosen for teaching, and

@@ -27,7 +27,7 @@ p { margin: 0 }
 
 /* The look's buttons are gray, which is muddy on these blues. */
 :where(button:not(.primary, .link, .ghost), .segmented) { background: #1d2c43 }
-:where(button:not(.primary, .link, :disabled):hover) { background: #293d5b }
+:where(button:not(.primary, .link, :disabled, [aria-disabled="true"]):hover) { background: #293d5b }
 .segmented [aria-pressed="true"] { background: #38527a }
 
 .panel {

@@ -6,15 +6,16 @@ import ../rules/faults { Kind }
 import ../rules/mystery { Call }
 import ../rules/places { Place }
 import ../words
+import ./fault_heading { FaultHeading }
 import ./fault_picker { icon_of }
 
 pub view Diagnosis(place: Place, wrong_calls: List<Call>) {
   <div class="part">
-    <h3>"What's wrong with this room?"</h3>
+    <FaultHeading>"What's wrong with this room?"</FaultHeading>
     <div class="choices">
       for kind in Kind.all {
         call = Call { place, kind }
-        <button disabled={wrong_calls.has(call)} on.click={console.make_call(call)}>
+        <button aria-disabled={wrong_calls.has(call)} on.click={console.make_call(call)}>
           <Icon name={icon_of(kind)}/>{kind.title}
         </button>
       }
@@ -36,10 +37,21 @@ table telltale(kind: Kind) -> Str {
   :heater  => "With a heater the damper and duct pass every test, and the room is warm on plenty of air."
 }
 
+// The button that ended the mystery has gone, so the debrief can't give the focus back to it.
+fn close() {
+  console.close_debrief()
+  fault_heading.focus()
+}
+
+fn start_another() {
+  console.start_mystery()
+  fault_heading.focus()
+}
+
 pub view DebriefDialog(debrief: Debrief) {
   (place, fault) = (debrief.mystery.place, debrief.mystery.fault)
 
-  <dialog.Dialog aria-label="How it went" on.close={console.close_debrief()}>
+  <dialog.Dialog aria-label="How it went" on.close={close()}>
     <div class="stack debrief">
       <h2 class.solved={debrief.is_solved}>
         if debrief.is_solved { "Found and repaired" } else { "Here's what it was" }
@@ -52,8 +64,8 @@ pub view DebriefDialog(debrief: Debrief) {
         <div><dt>"Their price"</dt><dd>{words.energy(debrief.test_costs.sum())}</dd></div>
       </dl>
       <div class="row">
-        <button class="end" on.click={console.close_debrief()}>"Back to the floor"</button>
-        <button class="primary" on.click={console.start_mystery()}>"Another mystery"</button>
+        <button class="end" on.click={close()}>"Back to the floor"</button>
+        <button class="primary" on.click={start_another()}>"Another mystery"</button>
       </div>
     </div>
   </dialog.Dialog>

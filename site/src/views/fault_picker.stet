@@ -3,6 +3,7 @@ import icons { Icon }
 import ../console
 import ../rules/faults { Fault, Kind }
 import ../rules/places { Place }
+import ./fault_heading { FaultHeading }
 
 pub table icon_of(kind: Kind) -> icons.Drawing {
   :stuck   => icons.lock
@@ -21,8 +22,13 @@ pub view FaultPicker(place: Place) {
 
   fn has(kind: Kind) -> Bool { @fault?.kind() == kind }
 
+  fn repair() {
+    console.set_fault(place, none)
+    fault_heading.focus()
+  }
+
   <div class="part">
-    <h3>"Break this room"</h3>
+    <FaultHeading>"Break this room"</FaultHeading>
     <div class="choices">
       for kind in Kind.all {
         <button
@@ -40,7 +46,7 @@ pub view FaultPicker(place: Place) {
           minimum={place.minimum}
           on.change={console.set_fault(place, value)}
         />
-        <button on.click={console.set_fault(place, none)}>
+        <button on.click={repair()}>
           <Icon name={icons.wrench}/>"Repair"
         </button>
       </div>

@@ -46,6 +46,7 @@ pub view TestBench(place: Place) {
   </div>
 }
 
+// A button that's `disabled` would drop the focus. `start_trial` ignores a press during a test.
 view MovementButton(movement: Movement, place: Place) {
   live trial = console.floor.trial
   live is_under_way = @trial?.movement == movement and console.floor.is_under_test(place)
@@ -54,7 +55,7 @@ view MovementButton(movement: Movement, place: Place) {
     data-movement={movement.name}
     data-tip={purpose(movement)}
     data-tip-side="top"
-    disabled={@trial is not none}
+    aria-disabled={@trial is not none}
     class.under-way={@is_under_way}
     on.click={console.start_trial(movement, place)}
   >
