@@ -63,10 +63,10 @@ Press `?` for a short guide and the keys. Nothing is saved between visits.
 
 **A room is named as driving the fan only for requests that it made since it was last repaired.**
 
-- *Proved.* A named room is asking in this minute's vote, or asked in one of the last ten that came
-  after its latest repair. Taking a fault away dates a repair of that room alone, after every vote
-  on record and before every later one. Changing a fault doesn't, and neither rewrites a vote.
-- *Only tested.* Which of the earlier votes counts as won, and that all of its winners are named.
+- *Proved.* A named room is asking in this minute's vote, or asked in a recorded one that came after
+  its latest repair. Taking a fault away dates a repair of that room alone, after every vote on
+  record and before every later one. Changing a fault doesn't, and neither rewrites a vote.
+- *Only tested.* Which recent vote counts as the last one won, and that all its winners are named.
   Generated sessions are compared with a diary of votes, from which each repair erases its room.
 
 **Every uncomfortable room is among the listed suspects.**

@@ -93,9 +93,11 @@ const telling_gap = 40
 // A room that holds the pressure steady wins only some of the votes, so several are looked at.
 const driving_minutes = 10
 
+// This goes by the repair's own date, so that a slip in `is_repaired_since` can't hide.
 spec fn has_asked_since_repair(session: Session, place: Place) -> Bool {
   latest(session.history, driving_minutes).any(sample => {
-    sample.requests_from(place) > 0 and not session.is_repaired_since(sample, place)
+    sample.requests_from(place) > 0
+      and if session.repaired_at.get(place) is some(minute) { sample.minute > minute } else { true }
   })
 }
 
