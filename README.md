@@ -91,22 +91,16 @@ mystery's fault in its room, the heat model, the energy costs and what the test 
 The proofs are about calls that return. Indexes, overflow, the ranges of numbers and that a flow is
 a number and isn't negative are checked at run time, and it's only tested that none of those fails.
 
-## Open questions for the owner
-
-- **Should a sound room's vote be priced while a faulty room holds the fan up?** It's priced as if
-  that room were left out, so a room with no requests can show a few tens of watt-hours. The
-  alternative is to show 0 Wh, which is what excluding it would save just then.
-- **May a new session begin at a higher pressure?** "Start over" goes to 220 Pa with no requests,
-  even from 160 Pa, and a mystery begins with the fan already driven up. Both reset the clock and
-  the chart, so they aren't treated as a rise. The alternative is to carry the pressure over.
-
-## What I decided where the brief is silent
+## Decisions where the brief is silent
 
 - "The fan energy that each one costs" could mean each suspect or each movement, so it shows both.
   A cost comes from running the floor ahead with the thing and without it, so it can be negative.
 - A vote's price is at least what excluding its room would save. Where other faulty rooms would hold
   the fan up anyway, it's priced with those left out. So the prices don't add up to a total, and
-  excluding just one of several faulty rooms may save nothing.
+  excluding just one of several faulty rooms may save nothing. A sound room's vote is priced with
+  the faulty rooms left out too, so one with no requests can show a few tens of watt-hours.
+- A new session begins at its own pressure, which isn't a rise. "Start over" goes to 220 Pa, even
+  from 160 Pa, and a mystery begins with the fan already driven up. Both reset the clock and chart.
 - Between won votes the headline looks back ten minutes, so that it doesn't flicker as the pressure
   hunts. It counts nothing that a room asked before its latest repair, either to decide whether a
   vote was won or to name rooms. Solving a mystery is a repair, and changing a fault's kind or
