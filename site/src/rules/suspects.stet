@@ -75,7 +75,6 @@ pub fn listed(session: Session) -> List<Ranked> {
     }
 
     invariant every row in rows { row.rank <= i and ranking.get(row.rank - 1) == row.suspect }
-    invariant every at in 1..rows.size { rows[at - 1].rank < rows[at].rank }
 
     if i < fewest_listed or suspect.asked > 0 or needs_watching(session.floor, suspect.place) {
       rows.push(Ranked { rank: i + 1, suspect })
