@@ -21,8 +21,48 @@ The page opens on a stuck damper in the boardroom. Click any room to choose it.
   in fan energy first, and plots the air that came through against a sound room's.
 - **Work around it.** Exclude the room from the vote, or ignore more requests, and see who pays.
 - **Try a mystery.** The page hides a fault, and you name its room and its cause.
+- **Take a service call.** Find up to three hidden faults, repair them, undo any workaround, and
+  sign off.
 
 Press `?` for a short guide and the keys. Nothing is saved between visits.
+
+## Service calls
+
+A *job* is up to three faults, the excluded rooms and the number of requests ignored. Under "Service
+call", "Draw a job" starts one with two or three of the mystery's faults and one excluded room. "Set
+this floor as a job" gives a link to the floor's present faults and settings, for a whole class to
+open. It's unavailable with over three faults, or during a mystery or a call.
+
+**A link's code is no secret from a determined trainee.** It doesn't spell out its faults, but it's
+only scrambled, and the page has all that it takes to read it. A trainee can also sign off at once,
+read the faults in the report, and open the link again. If one character of a code is changed or
+missing, the ordinary page opens, with a notice.
+
+- **Arriving.** A job is a new day, with its faults and settings in force from 9:00. The trainee
+  arrives at 10:30, paused. Faults are hidden and can't be set. Tests plot their readings, and list
+  them for screen readers, but print no finding. Reloading begins the job again, and Start over, a
+  mystery or another job abandons it.
+- **Repairs.** Freeing a damper, replacing a duct or removing a heater takes 30 minutes, and one
+  repair or test runs at a time. Meanwhile the room's damper is told its minimum, and prices assume
+  that any fault will stay. Then the room's fault goes if it's of that kind, and otherwise the repair
+  was needless. Either way the page says only "Work finished", and the room's readings are cleared.
+- **Signing off** is unavailable during a repair or a test. At 14:30 the call ends by itself. A
+  repair that finishes just then counts, and unfinished work is dropped.
+- **The report** gives the verdict, the unmet conditions, the job, the minutes, the energy since
+  10:30 and all that the trainee did, and can be saved as text. Closing it leaves the ordinary page
+  on that floor, paused, with any remaining faults on show.
+
+A call passes just when all six of these hold.
+
+1. No fault is left.
+2. No repair was needless.
+3. No room is excluded.
+4. At most one request is ignored.
+5. Every room is comfortable.
+6. The pressure is less than the sound floor's plus 40 Pa.
+
+During a call the page never names a hidden fault, and while a repair runs, nothing shows whether
+it's the right one. The same job, with the same actions at the same minutes, gives the same report.
 
 ## The rules that it keeps
 
@@ -103,9 +143,10 @@ a number and isn't negative are checked at run time, and it's only tested that n
   from 160 Pa, and a mystery begins with the fan already driven up. Both reset the clock and chart.
 - Between won votes the headline looks back ten minutes, so that it doesn't flicker as the pressure
   hunts. It counts nothing that a room asked before its latest repair, either to decide whether a
-  vote was won or to name rooms. Solving a mystery is a repair, and changing a fault's kind or
-  severity isn't. Later requests count like any room's, so a repaired room that's still hot can be
-  named. The ranking, the chart and the recorded votes keep the room's whole past.
+  vote was won or to name rooms. Solving a mystery is a repair, and so is a service call's finished
+  work, even if it was needless. Changing a fault's kind or severity isn't. Later requests count like
+  any room's, so a repaired room that's still hot can be named. The ranking, the chart and the
+  recorded votes keep the room's whole past.
 - The table lists the top six suspects, and any other room that has asked lately, is excluded or is
   uncomfortable. Discomfort doesn't change a rank, so a room that's stuck open and cold may be last.
 - A room sends one, two or three requests a minute, by how short of air it is. One request is
