@@ -27,7 +27,7 @@ pub fn Mystery.new(seed: Int) -> Mystery {
 
 // Each is bad enough to drive the fan. The dampers and the ducts let about as much air through as
 // each other, so only a test can tell them apart.
-fn hidden_faults(place: Place) -> List<Fault> {
+pub fn hidden_faults(place: Place) -> List<Fault> {
   [
     :stuck(25),
     :stuck(30),
