@@ -76,7 +76,9 @@ pub fn Floor.counted_requests(self) -> Int {
 
 pub fn Floor.is_excluded(self, place: Place) -> Bool { @controller.excluded.has(place) }
 
-pub fn Floor.is_under_test(self, place: Place) -> Bool { @trial?.moves(place) else false }
+pub fn Floor.is_under_test(self, place: Place) -> Bool {
+  @trial is some(trial) and trial.work is :testing(_) and trial.moves(place)
+}
 
 pub fn Floor.advance(edit self) {
   claim @minute == old @minute + 1
@@ -111,10 +113,16 @@ fn Floor.room_after_minute(self, room: Room) -> Room {
   room.after_minute(@minute, @flow_to(room.place), @trial?.opening_for(room.place))
 }
 
-// Only one test runs at a time, so this does nothing if there's one under way.
+// Only one test or repair runs at a time, so these two do nothing if there's one under way.
 pub fn Floor.start_trial(edit self, movement: Movement, place: Place) {
-  if @trial is none { @trial = Trial(movement, place) }
+  if @trial is none { @trial = Trial(:testing(movement), place) }
 }
+
+pub fn Floor.start_repair(edit self, place: Place) {
+  if @trial is none { @trial = Trial(:repairing, place) }
+}
+
+pub fn Floor.drop_trial(edit self) { @trial = none }
 
 pub fn Floor.set_fault(edit self, place: Place, fault: Fault?) {
   claim @controller.pressure == old @controller.pressure

@@ -97,3 +97,30 @@ test "with every room excluded, the fan idles and each of them still gets air" {
     expect floor.room(place).comfort() == :hot and floor.requests_from(place) == 3
   }
 }
+
+test "a repair holds its room's damper as six Closes in a row would, and then lets it go" {
+  var repaired = Floor()
+  repaired.set_fault(:sales, each(Kind.all).typical)
+  run(edit repaired, 60)
+  var closed = copy repaired
+  repaired.start_repair(:sales)
+  for _ in 0..6 {
+    closed.start_trial(:close, :sales)
+    run(edit closed, 5)
+  }
+
+  run(edit repaired, 29)
+  expect repaired.trial?.minutes_left() == 1
+  run(edit repaired, 1)
+  expect repaired == closed and repaired.room(:sales).command == 20
+}
+
+test "a test can't interrupt a repair, nor a repair a test" {
+  var repaired = Floor(), tested = Floor()
+  repaired.start_repair(:sales)
+  repaired.start_trial(:sweep, :legal)
+  expect repaired.trial == Trial(:repairing, :sales)
+  tested.start_trial(:sweep, :legal)
+  tested.start_repair(:sales)
+  expect tested.trial == Trial(:testing(:sweep), :legal)
+}

@@ -10,23 +10,36 @@ pub table Movement | title: Str  | openings: List<Percent> {
   open_all         | "Open all"  | [100, 100, 100, 100, 100]
 }
 
-// A movement that's under way.
+pub const repair_minutes = 30
+
+// A repair holds its damper as Close does, for longer. It doesn't say here what's being repaired,
+// so nothing that's worked out from the floor can show whether it's the right repair.
+pub type Work = testing(Movement) | repairing
+
+pub fn Work.minutes(self) -> Size {
+  if self is :testing(movement) { movement.openings.size } else { repair_minutes }
+}
+
+// A test or a repair that's under way.
 pub type Trial {
-  pub readonly movement: Movement,
+  pub readonly work: Work,
   pub readonly place: Place,
   pub readonly minutes_done: Size = 0,
 }
 
-pub fn Trial.new(movement: Movement, place: Place) -> Trial { Trial { movement, place } }
+pub fn Trial.new(work: Work, place: Place) -> Trial { Trial { work, place } }
 
-pub fn Trial.moves(self, place: Place) -> Bool { @movement == :open_all or place == @place }
+pub fn Trial.moves(self, place: Place) -> Bool { @work == :testing(:open_all) or place == @place }
 
 // The opening that a room's damper is held at for the coming minute.
 pub fn Trial.opening_for(self, place: Place) -> Percent? {
-  if @moves(place) { @movement.openings[@minutes_done] } else { none }
+  claim if @work == :repairing { result == if place == @place { some(0) } else { none } }
+
+  if not @moves(place) { return none }
+  if @work is :testing(movement) { movement.openings[@minutes_done] } else { 0 }
 }
 
-pub fn Trial.minutes_left(self) -> Int { @movement.openings.size - @minutes_done }
+pub fn Trial.minutes_left(self) -> Int { @work.minutes() - @minutes_done }
 
 pub fn Trial.after_minute(self) -> Trial? {
   if @minutes_left() > 1 { Trial { ..self, minutes_done: @minutes_done + 1 } } else { none }

@@ -1,7 +1,7 @@
 // A training session. Beside the trainee's floor runs a sound twin, which has no faults and keeps
 // the usual settings, so the gap between the two is what the trainee's floor wastes.
 import ./controller { Ballot, Ignored, tally }
-import ./faults { Fault }
+import ./faults { Fault, Kind }
 import ./findings { Reading }
 import ./floor { Floor }
 import ./movements { Movement }
@@ -63,7 +63,7 @@ pub type Session {
     identical(@floor.controller.excluded, old @floor.controller.excluded)
   }
   // A repair is neither forgotten nor dated ahead, so each later vote comes after it.
-  claim every method except [set_fault] { identical(@repaired_at, old @repaired_at) }
+  claim every method except [set_fault, finish_repair] { identical(@repaired_at, old @repaired_at) }
   claim every _, minute in @repaired_at { minute <= @floor.minute }
   // The twin keeps the same time, and nothing that the trainee does reaches it.
   claim @twin.minute == @floor.minute
@@ -101,6 +101,10 @@ pub fn Session.readings_of(self, place: Place) -> List<Reading> {
 pub fn Session.start_trial(edit self, movement: Movement, place: Place) {
   @floor.start_trial(movement, place)
 }
+
+pub fn Session.start_repair(edit self, place: Place) { @floor.start_repair(place) }
+
+pub fn Session.drop_trial(edit self) { @floor.drop_trial() }
 
 fn Session.advance(edit self) {
   spec before = old @floor
@@ -161,6 +165,29 @@ pub fn Session.set_fault(edit self, place: Place, fault: Fault?) {
   @floor.set_fault(place, fault)
   @readings.retain(reading => reading.place != place)
   if fault is none { @repaired_at[place] = @floor.minute }
+}
+
+// Takes the room's fault away if it's of this kind, and returns whether it was.
+pub fn Session.finish_repair(edit self, place: Place, kind: Kind) -> Bool {
+  claim result == ((old @floor).room(place).fault?.kind() == kind)
+  claim every other: Place {
+    @floor.room(other).fault
+      == if result and other == place { none } else { (old @floor).room(other).fault }
+  }
+
+  // Needless or not, it's a repair of that room alone, after every vote on record.
+  claim every other: Place {
+    @repaired_at.get(other)
+      == if other == place { some(@floor.minute) } else { (old @repaired_at).get(other) }
+  }
+
+  claim @history.all(sample => @is_repaired_since(sample, place))
+
+  is_needed = @floor.room(place).fault?.kind() == kind
+  if is_needed { @floor.set_fault(place, none) }
+  @readings.retain(reading => reading.place != place)
+  @repaired_at[place] = @floor.minute
+  is_needed
 }
 
 // A sample's vote was held in the minute before it, so a repair at its own minute came later.

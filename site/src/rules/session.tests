@@ -8,12 +8,18 @@ type Step =
   | ignore(Ignored)
   | exclude(Place, Bool)
   | move(Movement, Place)
+  | start_repair(Place)
+  | finish_repair(Place, Kind)
+  | drop_trial
 
 fn play(edit session: Session, step: Step) {
   match step {
     :wait(minutes) => session.run(minutes)
     :damage(place, fault) => session.set_fault(place, fault)
     :move(movement, place) => session.start_trial(movement, place)
+    :start_repair(place) => session.start_repair(place)
+    :finish_repair(place, kind) => _ = session.finish_repair(place, kind)
+    :drop_trial => session.drop_trial()
     :ignore(count) => session.set_ignored(count)
     :exclude(place, is_excluded) => session.set_excluded(place, is_excluded)
   }
@@ -121,4 +127,21 @@ test "whatever a trainee does, the twin is a floor that was left alone" (steps: 
   for step in steps { play(edit session, step) }
   for _ in 0..session.floor.minute { alone.advance() }
   expect session.twin == alone
+}
+
+test "a repair takes away only its own kind of fault, and clears its room's readings either way" {
+  (fault, kind) = (each(Kind.all).typical, each(Kind.all))
+  var session = Session.with_fault(:sales, fault, 0, 30)
+  session.start_trial(:open_all, :sales)
+  session.run(5)
+  readings = session.readings_of(:sales)
+  session.start_repair(:sales)
+  session.run(30)
+  expect session.readings_of(:sales) == readings and readings.size == 1
+
+  is_right = fault.kind() == kind
+  expect session.finish_repair(:sales, kind) == is_right
+  expect session.floor.room(:sales).fault == if is_right { none } else { some(fault) }
+  expect session.readings_of(:sales).is_empty() and session.readings_of(:legal).size == 1
+  expect session.repaired_at.get(:sales) == 65 and session.repaired_at.size == 1
 }

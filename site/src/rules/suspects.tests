@@ -66,6 +66,7 @@ type Few = Int where 0 <= it <= 6
 type Step =
   | wait(Few)
   | repair(Troubled)
+  | finish_repair(Troubled, Kind)
   | damage(Troubled, Fault)
   | ignore(Few)
   | exclude(Troubled, Bool)
@@ -98,6 +99,10 @@ test "the headline goes by a diary from which each repair erases its room" (step
       }
       :repair(i) => {
         session.set_fault(troubled[i], none)
+        for edit vote in diary { vote[Int(troubled[i])] = 0 }
+      }
+      :finish_repair(i, kind) => {
+        _ = session.finish_repair(troubled[i], kind)
         for edit vote in diary { vote[Int(troubled[i])] = 0 }
       }
       :damage(i, fault) => session.set_fault(troubled[i], fault)

@@ -34,7 +34,7 @@ pub view TestBench(place: Place) {
     </div>
     <p class="hint progress">
       if console.floor.trial is some(trial) {
-        target = if trial.movement == :open_all { "every room" } else { trial.place.title }
+        target = if trial.work == :testing(:open_all) { "every room" } else { trial.place.title }
         "Testing {target}: {trial.minutes_left()} min left."
       } else {
         "Prices are the fan's energy over the next {costs.movement_minutes} minutes."
@@ -49,7 +49,7 @@ pub view TestBench(place: Place) {
 // A button that's `disabled` would drop the focus. `start_trial` ignores a press during a test.
 view MovementButton(movement: Movement, place: Place) {
   live trial = console.floor.trial
-  live is_under_way = @trial?.movement == movement and console.floor.is_under_test(place)
+  live is_under_way = @trial?.work == :testing(movement) and console.floor.is_under_test(place)
 
   <button
     data-movement={movement.name}
