@@ -1,0 +1,170 @@
+// A service call, from the trainee's arrival until they sign off or their time runs out. It has no
+// clock and no chance of its own, so it goes by nothing but its job and what's done at each minute.
+import ./controller { Ignored }
+import ./faults { Kind }
+import ./jobs { Job, arrival_minute }
+import ./movements { Movement, repair_minutes }
+import ./places { Place }
+import ./session { Session }
+
+// This is 14:30.
+pub const deadline_minute = 390
+
+pub type Action =
+  | move(Movement, Place)
+  | repair(Kind, Place)
+  | exclude(Place, Bool)
+  | ignore(Ignored)
+
+pub data Entry { minute: Size, action: Action }
+
+pub data Repair { began: Size, kind: Kind, place: Place }
+
+// `repair` is the one that's under way.
+pub type ServiceCall {
+  pub readonly job: Job,
+  pub readonly session: Session,
+  pub readonly wasted_on_arrival: Int,
+  pub readonly log: List<Entry> = [],
+  pub readonly repair: Repair? = none,
+  pub readonly needless: List<Repair> = [],
+  pub readonly is_over: Bool = false,
+}
+  // The call never runs past 14:30, and leaves no work under way when it ends.
+  claim 150 <= @session.floor.minute <= 390 and (@session.floor.minute < 390 or @is_over)
+  claim if @is_over { @session.floor.trial is none }
+  // A repair holds its own room's damper for its 30 minutes, and so no test runs meanwhile.
+  claim match @repair {
+    some(repair) => @session.floor.trial is some(trial)
+      and trial.work == :repairing
+      and trial.place == repair.place
+      and trial.minutes_done == @session.floor.minute - repair.began
+      and trial.minutes_done < 30
+      and @log.has(Entry { minute: repair.began, action: :repair(repair.kind, repair.place) })
+    none => @session.floor.trial?.work != :repairing
+  }
+  // The faults are the job's, and one goes only 30 minutes after the right repair in its room
+  // began.
+  claim every place: Place {
+    fault = @session.floor.room(place).fault
+    fault == @job.faults.get(place)
+      or (fault is none and was_mended(@job, place, @log, @session.floor.minute))
+  }
+  // Nothing changes once it's over, and only time can make a repair needless.
+  claim every method {
+    identical(@job, old @job) and @wasted_on_arrival == old @wasted_on_arrival
+  }
+  claim every method {
+    if old @is_over { identical(self, old self) }
+  }
+  claim every method except [run, advance] { @needless == old @needless }
+
+pub spec fn was_mended(job: Job, place: Place, log: [Entry], now: Int) -> Bool {
+  job.faults.get(place) is some(fault)
+    and log.any(entry => entry.action == :repair(fault.kind(), place) and entry.minute + 30 <= now)
+}
+
+pub fn ServiceCall.new(take job: Job) -> ServiceCall {
+  claim result.job == job and result.session.floor.minute == 150 and not result.is_over
+  claim result.log.is_empty() and result.needless.is_empty()
+
+  session = job.session()
+  ServiceCall { wasted_on_arrival: session.wasted_watt_minutes, job, session }
+}
+
+pub fn ServiceCall.is_busy(self) -> Bool { @session.floor.trial is not none }
+
+// Work has to wait for the work before it, and a setting that stays the same is no change.
+fn ServiceCall.allows(self, action: Action) -> Bool {
+  not @is_over and match action {
+    :move(_, _) | :repair(_, _) => not @is_busy()
+    :exclude(place, is_excluded) => is_excluded != @session.floor.is_excluded(place)
+    :ignore(count) => count != @session.floor.controller.ignored
+  }
+}
+
+pub fn ServiceCall.act(edit self, action: Action) {
+  // All that takes effect is logged, at its own minute.
+  spec before = old @session.floor
+  claim identical(self, old self) or @log == old @log + [Entry { minute: before.minute, action }]
+
+  // One repair or test runs at a time.
+  claim if before.trial is not none {
+    @session.floor.trial == before.trial and @repair == old @repair
+  }
+
+  claim if before.trial is none and not @is_over and action is :repair(kind, place) {
+    @repair == Repair { began: before.minute, kind, place }
+  }
+
+  if not @allows(action) { return }
+  minute = @session.floor.minute
+  @log.push(Entry { minute, action })
+  match action {
+    :move(movement, place) => @session.start_trial(movement, place)
+    :repair(kind, place) => {
+      @session.start_repair(place)
+      @repair = Repair { began: minute, kind, place }
+    }
+    :exclude(place, is_excluded) => @session.set_excluded(place, is_excluded)
+    :ignore(count) => @session.set_ignored(count)
+  }
+}
+
+pub fn ServiceCall.run(edit self, minutes: Size) {
+  claim if not old @is_over {
+    @session.floor.minute == min(old @session.floor.minute + minutes, 390)
+      and @is_over == (@session.floor.minute == 390)
+  }
+
+  for _ in 0..minutes { @advance() }
+}
+
+fn ServiceCall.advance(edit self) {
+  spec before = old @session.floor
+  claim if not old @is_over {
+    @session.floor.minute == before.minute + 1 and @is_over == (@session.floor.minute == 390)
+  }
+
+  // When a repair's time is up, its room's fault goes if it's of that kind, and otherwise the
+  // repair was needless. That holds at 14:30 too. Until then it changes no fault, and isn't judged.
+  claim if old @repair is some(repair) and @session.floor.minute == repair.began + 30 {
+    fault = before.room(repair.place).fault
+    @repair is none
+      and if fault?.kind() == repair.kind {
+        @session.floor.room(repair.place).fault is none and @needless == old @needless
+      } else {
+        @session.floor.room(repair.place).fault == fault and @needless == old @needless + [repair]
+      }
+  } else {
+    @needless == old @needless
+      and (@is_over or @repair == old @repair)
+      and every place: Place { @session.floor.room(place).fault == before.room(place).fault }
+  }
+
+  if @is_over { return }
+  @session.run(1)
+  if @repair is some(repair) and @session.floor.minute == repair.began + repair_minutes {
+    if not @session.finish_repair(repair.place, repair.kind) { @needless.push(repair) }
+    @repair = none
+  }
+
+  if @session.floor.minute == deadline_minute {
+    @session.drop_trial()
+    @repair = none
+    @is_over = true
+  }
+}
+
+pub fn ServiceCall.sign_off(edit self) {
+  claim @is_over == (old @session.floor.trial is none)
+  claim identical(self, ServiceCall { ..old self, is_over: @is_over })
+
+  if not @is_busy() { @is_over = true }
+}
+
+// Whether the latest work was a repair, and has finished.
+pub fn ServiceCall.has_just_repaired(self) -> Bool {
+  latest = @log.last_where(entry => entry.action is :move(_, _) | :repair(_, _))
+  @repair is none and latest?.action is some(:repair(_, _))
+}
