@@ -1,0 +1,127 @@
+// How a service call went: whether it passed, and what was done in it.
+import ./costs
+import ./jobs { Job, arrival_minute }
+import ./movements { Work, repair_minutes }
+import ./places { Place }
+import ./room { Room }
+import ./service { Entry, ServiceCall, was_mended }
+
+pub const most_ignored_to_pass = 1
+pub const pressure_margin = 40
+
+// The ways to miss each of the six conditions, with what's at issue.
+pub type Unmet =
+  | faults_left(List<Place>)
+  | needless_repairs(List<Place>)
+  | excluded(List<Place>)
+  | ignoring(Int)
+  | uncomfortable(List<Room>)
+  | pressure(actual: Int, sound: Int)
+
+pub table condition_number(unmet: Unmet) -> Int {
+  :faults_left(_)      => 1
+  :needless_repairs(_) => 2
+  :excluded(_)         => 3
+  :ignoring(_)         => 4
+  :uncomfortable(_)    => 5
+  :pressure(_, _)      => 6
+}
+
+pub type Outcome = done | needless | unfinished
+
+// `wasted_watt_hours` is negative if energy was saved.
+pub data Report {
+  job: Job,
+  unmet: List<Unmet>,
+  minutes: Int,
+  wasted_watt_hours: Int,
+  log: List<(Entry, Outcome)>,
+}
+
+pub fn Report.is_passed(self) -> Bool { @unmet.is_empty() }
+
+// The six conditions, in the ticket's words and numbers.
+spec fn holds(call: ServiceCall, condition: Int) -> Bool {
+  floor = call.session.floor
+  match condition {
+    1 => every place: Place { floor.room(place).fault is none }
+    2 => call.needless.is_empty()
+    3 => every place: Place { not floor.is_excluded(place) }
+    4 => floor.controller.ignored <= 1
+    5 => floor.rooms.all(room => room.comfort() == :comfortable)
+    else => floor.controller.pressure < call.session.twin.controller.pressure + 40
+  }
+}
+
+pub fn Report.new(call: ServiceCall) -> Report {
+  // A call passes just when all six conditions hold.
+  claim result.is_passed() == every condition in 1..=6 { holds(call, condition) }
+
+  // Nobody passes without the right repair for each of the job's faults, in its own room.
+  claim every place: Place {
+    if result.is_passed() and call.job.faults.has(place) {
+      was_mended(call.job, place, call.log, call.session.floor.minute)
+    }
+  }
+
+  claim result.job == call.job and result.minutes == call.session.floor.minute - 150
+  claim result.log.map(line => line.0) == call.log
+
+  Report {
+    job: call.job,
+    unmet: unmet_in(call),
+    minutes: call.session.floor.minute - arrival_minute,
+    wasted_watt_hours: costs.watt_hours(call.session.wasted_watt_minutes - call.wasted_on_arrival),
+    log: call.log.map(entry => (entry, outcome_of(call, entry))),
+  }
+}
+
+fn unmet_in(call: ServiceCall) -> List<Unmet> {
+  // Just the conditions that are unmet are listed, each with just the rooms at issue.
+  claim every condition in 1..=6 {
+    result.any(unmet => condition_number(unmet) == condition) != holds(call, condition)
+  }
+
+  spec ended = call.session.floor
+  claim every unmet in result {
+    every place: Place {
+      match unmet {
+        :faults_left(places) => places.has(place) == (ended.room(place).fault is not none)
+        :needless_repairs(places) => places.has(place) == call.needless.any(it => it.place == place)
+        :excluded(places) => places.has(place) == ended.is_excluded(place)
+        :ignoring(count) => count == ended.controller.ignored
+        :uncomfortable(rooms) =>
+          rooms.any(it => it.place == place) == (ended.room(place).comfort() != :comfortable)
+        :pressure(actual, sound) =>
+          actual == ended.controller.pressure and sound == call.session.twin.controller.pressure
+      }
+    }
+  }
+
+  floor = call.session.floor
+  faulty = Place.all.filter(place => floor.room(place).fault is not none)
+  needless = Place.all.filter(place => call.needless.any(repair => repair.place == place))
+  excluded = Place.all.filter(place => floor.is_excluded(place))
+  ignored = floor.controller.ignored
+  suffering = floor.rooms.filter(room => room.comfort() != :comfortable)
+  (actual, sound) = (floor.controller.pressure, call.session.twin.controller.pressure)
+
+  var unmet = List<Unmet>()
+  if not faulty.is_empty() { unmet.push(:faults_left(faulty)) }
+  if not needless.is_empty() { unmet.push(:needless_repairs(needless)) }
+  if not excluded.is_empty() { unmet.push(:excluded(excluded)) }
+  if ignored > most_ignored_to_pass { unmet.push(:ignoring(ignored)) }
+  if not suffering.is_empty() { unmet.push(:uncomfortable(suffering)) }
+  if actual >= sound + pressure_margin { unmet.push(:pressure(actual, sound)) }
+  unmet
+}
+
+fn outcome_of(call: ServiceCall, entry: Entry) -> Outcome {
+  minutes_had = call.session.floor.minute - entry.minute
+  match entry.action {
+    :move(movement, _) if minutes_had < Work.testing(movement).minutes() => :unfinished
+    :repair(_, _) if minutes_had < repair_minutes => :unfinished
+    :repair(_, _) if call.needless.any(repair => repair.began == entry.minute) => :needless
+    else => :done
+  }
+}
