@@ -1,4 +1,5 @@
 .console { max-width: 1560px; margin: 0 auto; padding: 0 20px 32px; background: none }
+.alert { margin-bottom: 14px }
 
 main { display: grid; grid-template-columns: minmax(0, 1fr) 390px; gap: 14px; align-items: start }
 .column { display: grid; grid-template-columns: minmax(0, 1fr); gap: 14px }

@@ -2,6 +2,7 @@
 import widgets/shortcuts
 import widgets/tooltips
 import ./console
+import ./views/call_bar { CallBar }
 import ./views/diagnosis { DebriefDialog }
 import ./views/help { Help, Shortcut, commands }
 import ./views/plan { Plan }
@@ -31,6 +32,12 @@ view Page() {
     on.keydown={if @listener.press(event, commands) is some(shortcut) { run(shortcut) }}
   >
     <TopBar on.help={@shows_help = true}/>
+    if console.service_call is some(call) { <CallBar call={call}/> }
+    if console.is_link_damaged {
+      <p class="alert warning" role="alert">
+        "This job's link is damaged, so the ordinary page has opened. Ask for the link again."
+      </p>
+    }
     <main>
       <div class="column">
         <div class="summary"><Headline/><Figures/></div>

@@ -1,10 +1,13 @@
 // The page's state, and everything that the trainee can do to it.
+import router
 import ./rules/controller { Ignored }
 import ./rules/costs
 import ./rules/faults { Fault }
+import ./rules/job_codes
 import ./rules/movements { Movement }
 import ./rules/mystery { Call, Mystery, start_minute }
 import ./rules/places { Place }
+import ./rules/service { ServiceCall }
 import ./rules/session { Session }
 
 const tick = 500ms
@@ -17,10 +20,14 @@ pub table Speed | title: Str | minutes_a_tick: Size {
 // How a mystery ended.
 pub data Debrief { mystery: Mystery, is_solved: Bool, minutes: Int, test_costs: List<Int> }
 
-// The page opens on a fault that's already at work, so that there's something to see.
-pub var session = Session.with_fault(:boardroom, :stuck(25), 90, 90)
-pub var selected = Place.boardroom
-pub var is_running = true
+// A call's job is in the page's address for as long as the call lasts, so a reload begins it again.
+pub var service_call = linked_call()
+pub var is_link_damaged = router.query("job") is not none and @service_call is none
+
+// The session outside a call. It opens on a fault that's at work, so that there's something to see.
+var ordinary = Session.with_fault(:boardroom, :stuck(25), 90, 90)
+pub var selected = if @service_call is none { Place.boardroom } else { Place.reception }
+pub var is_running = @service_call is none
 pub var speed = Speed.normal
 pub var mystery: Mystery? = none
 pub var debrief: Debrief? = none
@@ -28,36 +35,58 @@ pub var debrief: Debrief? = none
 // The price of each test that has been started, in watt-hours.
 pub var test_costs: List<Int> = []
 
+pub live session = if @service_call is some(call) { call.session } else { @ordinary }
 pub live floor = @session.floor
+pub live hides_faults = @mystery is not none or @service_call is not none
+
+fn linked_call() -> ServiceCall? { ServiceCall(try job_codes.parse(try router.query("job"))) }
 
 task keep_time {
   run while @is_running and @debrief is none
 
   loop {
     await sleep(tick)
-    if Window.is_visible() { @session.run(@speed.minutes_a_tick) }
+    if Window.is_visible() { pass_time(@speed.minutes_a_tick) }
   }
+}
+
+fn pass_time(minutes: Size) {
+  if edit @service_call is some(call) { call.run(minutes) } else { @ordinary.run(minutes) }
 }
 
 pub fn toggle_running() { @is_running = not @is_running }
 
 pub fn set_speed(chosen: Speed) { @speed = chosen }
 
-pub fn skip_hour() { @session.run(60) }
+pub fn skip_hour() { pass_time(60) }
 
 pub fn select(place: Place) { @selected = place }
 
-pub fn set_fault(place: Place, fault: Fault?) { @session.set_fault(place, fault) }
+pub fn set_fault(place: Place, fault: Fault?) { @ordinary.set_fault(place, fault) }
 
-pub fn set_ignored(count: Ignored) { @session.set_ignored(count) }
+pub fn set_ignored(count: Ignored) {
+  if edit @service_call is some(call) { call.act(:ignore(count)) } else { @ordinary.set_ignored(count) }
+}
 
-pub fn toggle_excluded(place: Place) { @session.set_excluded(place, not @floor.is_excluded(place)) }
+pub fn toggle_excluded(place: Place) {
+  is_excluded = not @floor.is_excluded(place)
+  if edit @service_call is some(call) {
+    call.act(:exclude(place, is_excluded))
+  } else {
+    @ordinary.set_excluded(place, is_excluded)
+  }
+}
 
 // A test takes a few minutes, so it starts the clock.
 pub fn start_trial(movement: Movement, place: Place) {
   if @floor.trial is not none { return }
   @test_costs.push(costs.of_movement(@floor, movement, place))
-  @session.start_trial(movement, place)
+  if edit @service_call is some(call) {
+    call.act(:move(movement, place))
+  } else {
+    @ordinary.start_trial(movement, place)
+  }
+
   @is_running = true
 }
 
@@ -69,12 +98,15 @@ pub fn start_mystery() {
 }
 
 fn start_over(fresh: Session, hidden: Mystery?) {
-  @session = fresh
+  @ordinary = fresh
+  @service_call = none
+  @is_link_damaged = false
   @mystery = hidden
   @test_costs = []
   @debrief = none
   @selected = :reception
   @is_running = true
+  if router.query("job") is not none { router.replace("/") }
 }
 
 pub fn make_call(call: Call) {
@@ -89,7 +121,7 @@ pub fn give_up() { end_mystery(false) }
 fn end_mystery(is_solved: Bool) {
   ended = @mystery.take() else return
   @selected = ended.place
-  if is_solved { @session.set_fault(ended.place, none) }
+  if is_solved { @ordinary.set_fault(ended.place, none) }
   minutes = @floor.minute - start_minute
   @debrief = Debrief { mystery: ended, is_solved, minutes, test_costs: @test_costs }
 }

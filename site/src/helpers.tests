@@ -1,5 +1,7 @@
 // Steps and targets that the page's tests share.
 import test_tabs { BrowserTab, css, open_tab }
+import ./rules/job_codes
+import ./rules/jobs { Job }
 import ./rules/places { Place }
 import ./rules/session { Session }
 
@@ -9,6 +11,10 @@ pub fn open_paused() -> BrowserTab {
   tab.click("Pause")
   tab
 }
+
+pub fn link_to(job: Job) -> Text { "/?job={job_codes.write(job)}" }
+
+pub fn open_job(job: Job) -> BrowserTab { open_tab(link_to(job)) }
 
 // The session that the page opens on, for a test to work out its own answers from.
 pub fn opening_session() -> Session { Session.with_fault(:boardroom, :stuck(25), 90, 90) }

@@ -21,7 +21,7 @@ pub view Plan() {
           height={2 * half_corridor}
         />
         for place in Place.all { <RoomTile place={place}/> }
-        <Ductwork floor={console.floor} hides_faults={console.mystery is not none}/>
+        <Ductwork floor={console.floor} hides_faults={console.hides_faults}/>
       </svg>
     </Zoomable>
     <ul class="key hint">
@@ -66,7 +66,7 @@ view DamperNotes(place: Place) {
 
   <text class="command" x="20" y="5">"{@room.command}%"</text>
   if console.floor.is_excluded(place) { <text class="no-vote" x="-64" y="5">"No vote"</text> }
-  if console.mystery is none and @room.fault is some(fault) {
+  if not console.hides_faults and @room.fault is some(fault) {
     <g
       class="fault"
       transform="translate(-64 {geometry.toward(place, 25) - 12})"

@@ -42,3 +42,18 @@ pub view ResponseCurve(readings: List<Reading>, minimum: Percent) {
     }
   </svg>
 }
+
+fn as_percent(share: F64) -> Text { "{(share * 100.0).to_fixed(0)}%" }
+
+// The same plot for a screen reader, which has no finding to go by during a service call.
+pub view ReadingList(readings: List<Reading>) {
+  <ul class="sr-only readings" aria-label="Readings">
+    for reading in readings key reading.command {
+      <li>
+        "Told {reading.command}%, it let {as_percent(reading.share)} of the air through. "
+        "A sound room lets {as_percent(passed_share(reading.command))}."
+      </li>
+    }
+    if readings.is_empty() { <li>"No readings yet."</li> }
+  </ul>
+}

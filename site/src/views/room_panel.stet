@@ -40,7 +40,7 @@ pub view RoomPanel(place: Place) {
     </label>
     if console.mystery is some(mystery) {
       <Diagnosis place={place} wrong_calls={mystery.wrong_calls}/>
-    } else {
+    } else if console.service_call is none {
       <FaultPicker place={place}/>
     }
     <TestBench place={place}/>

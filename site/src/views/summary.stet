@@ -21,6 +21,8 @@ fn advice(situation: Situation) -> Str {
     :uncomfortable(places) if places.any(place => console.floor.is_excluded(place)) =>
       "Taking a room's vote away saves fan energy, but it doesn't repair the room."
     :uncomfortable(_) => "The pressure isn't unusually high, so the fan alone wouldn't tell you."
+    :settled if console.service_call is not none =>
+      "Check your work and the vote's settings before you sign off."
     :settled => "Choose a room and break it, and watch what the fan does."
   }
 }

@@ -5,7 +5,7 @@ import ../rules/findings { Finding }
 import ../rules/movements { Movement }
 import ../rules/places { Place }
 import ../words
-import ./response_curve { ResponseCurve }
+import ./response_curve { ReadingList, ResponseCurve }
 
 table purpose(movement: Movement) -> Str {
   :close    => "Holds the damper at its minimum for 5 minutes."
@@ -41,8 +41,14 @@ pub view TestBench(place: Place) {
       }
     </p>
     <ResponseCurve readings={@readings} minimum={place.minimum}/>
-    (verdict, reason) = wording(@finding)
-    <p class="finding found-{@finding.name}" role="status"><strong>{verdict}</strong>" {reason}"</p>
+    if console.service_call is none {
+      (verdict, reason) = wording(@finding)
+      <p class="finding found-{@finding.name}" role="status">
+        <strong>{verdict}</strong>" {reason}"
+      </p>
+    } else {
+      <ReadingList readings={@readings}/>
+    }
   </div>
 }
 
