@@ -2,7 +2,7 @@
 import router
 import ./rules/controller { Ignored }
 import ./rules/costs
-import ./rules/faults { Fault }
+import ./rules/faults { Fault, Kind }
 import ./rules/job_codes
 import ./rules/movements { Movement }
 import ./rules/mystery { Call, Mystery, start_minute }
@@ -88,6 +88,13 @@ pub fn start_trial(movement: Movement, place: Place) {
   }
 
   @is_running = true
+}
+
+pub fn start_repair(kind: Kind, place: Place) {
+  if edit @service_call is some(call) and not call.is_busy() {
+    call.act(:repair(kind, place))
+    @is_running = true
+  }
 }
 
 pub fn start_sound() { start_over(Session(), none) }

@@ -1,5 +1,5 @@
 // Steps and targets that the page's tests share.
-import test_tabs { BrowserTab, css, open_tab }
+import test_tabs { BrowserTab, css, open_tab, wait }
 import ./rules/job_codes
 import ./rules/jobs { Job }
 import ./rules/places { Place }
@@ -22,3 +22,16 @@ pub fn opening_session() -> Session { Session.with_fault(:boardroom, :stuck(25),
 pub fn tile(place: Place, part: Str = "") -> Text { css("[data-room={place.name}] {part}") }
 
 pub fn shown(tab: BrowserTab, selector: Str) -> List<Text> { tab.texts(css(selector)) }
+
+// Runs a started clock at its normal speed for some minutes, and then pauses it.
+pub fn let_run(tab: BrowserTab, minutes: Int) {
+  wait(500ms * minutes + 100ms)
+  tab.click("Pause")
+}
+
+// Makes a whole repair, which leaves the clock paused 30 minutes later.
+pub fn repair(tab: BrowserTab, place: Place, label: Str) {
+  tab.click(tile(place))
+  tab.click(label)
+  let_run(tab, 30)
+}

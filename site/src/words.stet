@@ -1,5 +1,5 @@
 // How the page words its numbers and states.
-import ./rules/faults { Fault }
+import ./rules/faults { Fault, Kind }
 import ./rules/places { Place }
 import ./rules/room { Comfort, minutes_a_day, opening_hour }
 
@@ -64,3 +64,9 @@ pub fn fault(found: Fault) -> Text {
 expect fault(:stuck(30)) == "a damper stuck 30% open"
 expect fault(:crushed(80)) == "a duct crushed by 80%"
 expect fault(:heater(1800)) == "a 1,800 W heater"
+
+pub table repair(kind: Kind) -> Str {
+  :stuck   => "Free the damper"
+  :crushed => "Replace the duct"
+  :heater  => "Remove a heater"
+}

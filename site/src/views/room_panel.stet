@@ -5,6 +5,7 @@ import ../rules/places { Place }
 import ../words
 import ./diagnosis { Diagnosis }
 import ./fault_picker { FaultPicker }
+import ./repairs { Repairs }
 import ./test_bench { TestBench }
 
 pub view RoomPanel(place: Place) {
@@ -40,7 +41,9 @@ pub view RoomPanel(place: Place) {
     </label>
     if console.mystery is some(mystery) {
       <Diagnosis place={place} wrong_calls={mystery.wrong_calls}/>
-    } else if console.service_call is none {
+    } else if console.service_call is some(call) {
+      <Repairs place={place} call={call}/>
+    } else {
       <FaultPicker place={place}/>
     }
     <TestBench place={place}/>

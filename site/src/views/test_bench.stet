@@ -33,7 +33,9 @@ pub view TestBench(place: Place) {
       for movement in Movement.all { <MovementButton movement={movement} place={place}/> }
     </div>
     <p class="hint progress">
-      if console.floor.trial is some(trial) {
+      if console.floor.trial is some(trial) and trial.work == :repairing {
+        "Tests have to wait for the repair."
+      } else if console.floor.trial is some(trial) {
         target = if trial.work == :testing(:open_all) { "every room" } else { trial.place.title }
         "Testing {target}: {trial.minutes_left()} min left."
       } else {

@@ -1,0 +1,75 @@
+import test_tabs { BrowserTab, css, wait }
+import ../helpers { let_run, open_job, repair, shown, tile }
+import ../rules/jobs { Job, job_a }
+
+with test_tabs
+
+test "halfway through a repair, the right one and a wrong one show the same figures" {
+  tab = open_job(job_a())
+  tab.click(tile(:boardroom))
+  tab.click(each("Free the damper", "Replace the duct"))
+  let_run(tab, 15)
+  expect shown(tab, ".clock, .fan .reading") == ["Day 1 10:45", "344 Pa"]
+  expect shown(tab, ".room-panel .value") == ["67 L/s", "25%", "0"]
+  expect shown(tab, ".suspects tbody tr:first-child :is(button, strong)")
+    == ["1. Boardroom", "1,015 Wh"]
+  expect shown(tab, ".repair-progress") == ["Working in Boardroom: 15 min left."]
+  expect not tab.is_visible("Work finished")
+}
+
+test "tests and other repairs do nothing during a repair or a test" {
+  tab = open_job(job_a())
+  tab.click(each("Free the damper", css("[data-movement=sweep]")))
+  let_run(tab, 2)
+  tab.click(tile(each(Place.reception, Place.boardroom)))
+  before = tab.screen()
+  for button in ["Free the damper", "Remove a heater", css("[data-movement=close]")] {
+    expect tab.is_disabled(button)
+    tab.press_in(button, "enter")
+    expect tab.screen() == before
+  }
+}
+
+test "a finished repair says only that, and clears the room's readings, needless or not" {
+  tab = open_job(job_a())
+  tab.click(tile(:boardroom))
+  tab.click(css("[data-movement=open]"))
+  let_run(tab, 5)
+  expect tab.count(css(".response circle")) == 1
+  repair(tab, :boardroom, each(Kind.all.map(words.repair)))
+  expect shown(tab, ".repairs p") == ["Each takes 30 minutes.", "Work finished"]
+  expect tab.count(css(".response circle, .under-way")) == 0
+  tab.click(css("[data-movement=open]"))
+  expect not tab.is_visible("Work finished")
+}
+
+// All that the page shows at each minute of a repair, with the plan's faults and its damper's
+// blade.
+fn watch(job: Job, kind: Kind) -> List<Text> {
+  tab = open_job(job)
+  tab.click(tile(:boardroom))
+  tab.click(words.repair(kind))
+  wait(0.1s)
+  var screens = List<Text>()
+  for _ in 0..30 {
+    expect tab.count(css(".fault, .finding, .severity")) == 0
+    blade = tab.attribute(css("[data-outlet=boardroom] .blade"), "transform") else ""
+    screens.push("{tab.screen()} {shown(tab, ".plan text").join(" ")} {blade}")
+    wait(0.5s)
+  }
+
+  tab.close()
+  screens
+}
+
+test "while a repair runs, the page is the same whichever repair it is, and names no fault" {
+  set_time_limit(120s)
+  fault = each(Kind.all).typical
+  job = Job { faults: Map.of([Place.boardroom], place => (place, fault)) }
+  right = watch(job, fault.kind())
+  for kind in Kind.all.filter(other => other != fault.kind()) { expect watch(job, kind) == right }
+  for screen in right {
+    told = screen.replace("Remove a heater", "").lower_ascii()
+    expect not ["stuck", "crush", "heat"].any(word => told.contains(word))
+  }
+}
