@@ -6,6 +6,7 @@ import ./views/call_bar { CallBar }
 import ./views/diagnosis { DebriefDialog }
 import ./views/help { Help, Shortcut, commands }
 import ./views/plan { Plan }
+import ./views/report { ReportDialog }
 import ./views/room_panel { RoomPanel }
 import ./views/summary { Figures, Headline }
 import ./views/suspect_table { SuspectTable }
@@ -51,6 +52,7 @@ view Page() {
     </main>
     if console.debrief is some(debrief) { <DebriefDialog debrief={debrief}/> }
     if @shows_help { <Help on.close={@shows_help = false}/> }
+    if console.report is some(report) { <ReportDialog report={report}/> }
     <tooltips.Tooltips/>
   </div>
 }

@@ -7,6 +7,7 @@ import ./rules/job_codes
 import ./rules/movements { Movement }
 import ./rules/mystery { Call, Mystery, start_minute }
 import ./rules/places { Place }
+import ./rules/reports { Report }
 import ./rules/service { ServiceCall }
 import ./rules/session { Session }
 
@@ -38,11 +39,12 @@ pub var test_costs: List<Int> = []
 pub live session = if @service_call is some(call) { call.session } else { @ordinary }
 pub live floor = @session.floor
 pub live hides_faults = @mystery is not none or @service_call is not none
+pub live report = if @service_call is some(call) and call.is_over { Report(call) } else { none }
 
 fn linked_call() -> ServiceCall? { ServiceCall(try job_codes.parse(try router.query("job"))) }
 
 task keep_time {
-  run while @is_running and @debrief is none
+  run while @is_running and @debrief is none and @report is none
 
   loop {
     await sleep(tick)
@@ -65,7 +67,11 @@ pub fn select(place: Place) { @selected = place }
 pub fn set_fault(place: Place, fault: Fault?) { @ordinary.set_fault(place, fault) }
 
 pub fn set_ignored(count: Ignored) {
-  if edit @service_call is some(call) { call.act(:ignore(count)) } else { @ordinary.set_ignored(count) }
+  if edit @service_call is some(call) {
+    call.act(:ignore(count))
+  } else {
+    @ordinary.set_ignored(count)
+  }
 }
 
 pub fn toggle_excluded(place: Place) {
@@ -106,14 +112,29 @@ pub fn start_mystery() {
 
 fn start_over(fresh: Session, hidden: Mystery?) {
   @ordinary = fresh
-  @service_call = none
-  @is_link_damaged = false
+  leave_job()
   @mystery = hidden
   @test_costs = []
   @debrief = none
   @selected = :reception
   @is_running = true
+}
+
+fn leave_job() {
+  @service_call = none
+  @is_link_damaged = false
   if router.query("job") is not none { router.replace("/") }
+}
+
+pub fn sign_off() {
+  if edit @service_call is some(call) { call.sign_off() }
+}
+
+// The floor stays as the trainee left it, so that any fault that they missed can be studied.
+pub fn close_report() {
+  @ordinary = @session
+  @is_running = false
+  leave_job()
 }
 
 pub fn make_call(call: Call) {

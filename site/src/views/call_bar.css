@@ -1,6 +1,6 @@
 .call-bar {
-  display: flex;
-  flex-wrap: wrap;
+  display: grid;
+  grid-template-columns: auto 1fr auto;
   align-items: center;
   gap: 4px 16px;
   margin-bottom: 14px;
@@ -11,3 +11,9 @@
 }
 
 strong { color: var(--test) }
+.time-left { white-space: nowrap }
+
+@media (max-width: 760px) {
+  .call-bar { grid-template-columns: 1fr auto }
+  .hint { grid-area: 2 / 1 / 3 / 3 }
+}

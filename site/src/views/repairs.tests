@@ -17,13 +17,13 @@ test "halfway through a repair, the right one and a wrong one show the same figu
   expect not tab.is_visible("Work finished")
 }
 
-test "tests and other repairs do nothing during a repair or a test" {
+test "tests, other repairs and Sign off do nothing during a repair or a test" {
   tab = open_job(job_a())
   tab.click(each("Free the damper", css("[data-movement=sweep]")))
   let_run(tab, 2)
   tab.click(tile(each(Place.reception, Place.boardroom)))
   before = tab.screen()
-  for button in ["Free the damper", "Remove a heater", css("[data-movement=close]")] {
+  for button in ["Free the damper", "Remove a heater", css("[data-movement=close]"), "Sign off"] {
     expect tab.is_disabled(button)
     tab.press_in(button, "enter")
     expect tab.screen() == before
