@@ -5,6 +5,7 @@ import ./console
 import ./views/call_bar { CallBar }
 import ./views/diagnosis { DebriefDialog }
 import ./views/help { Help, Shortcut, commands }
+import ./views/job_dialog { JobDialog }
 import ./views/plan { Plan }
 import ./views/report { ReportDialog }
 import ./views/room_panel { RoomPanel }
@@ -17,6 +18,7 @@ import ./views/vote_panel { VotePanel }
 view Page() {
   var listener = shortcuts.Listener()
   var shows_help = false
+  var shows_jobs = false
 
   fn run(shortcut: Shortcut) {
     match shortcut {
@@ -32,7 +34,7 @@ view Page() {
     class.paused={not console.is_running}
     on.keydown={if @listener.press(event, commands) is some(shortcut) { run(shortcut) }}
   >
-    <TopBar on.help={@shows_help = true}/>
+    <TopBar on.help={@shows_help = true} on.service_call={@shows_jobs = true}/>
     if console.service_call is some(call) { <CallBar call={call}/> }
     if console.is_link_damaged {
       <p class="alert warning" role="alert">
@@ -52,6 +54,7 @@ view Page() {
     </main>
     if console.debrief is some(debrief) { <DebriefDialog debrief={debrief}/> }
     if @shows_help { <Help on.close={@shows_help = false}/> }
+    if @shows_jobs { <JobDialog on.close={@shows_jobs = false}/> }
     if console.report is some(report) { <ReportDialog report={report}/> }
     <tooltips.Tooltips/>
   </div>

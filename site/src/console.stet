@@ -1,9 +1,11 @@
 // The page's state, and everything that the trainee can do to it.
+import browser
 import router
 import ./rules/controller { Ignored }
 import ./rules/costs
 import ./rules/faults { Fault, Kind }
 import ./rules/job_codes
+import ./rules/jobs { Job }
 import ./rules/movements { Movement }
 import ./rules/mystery { Call, Mystery, start_minute }
 import ./rules/places { Place }
@@ -42,6 +44,10 @@ pub live hides_faults = @mystery is not none or @service_call is not none
 pub live report = if @service_call is some(call) and call.is_over { Report(call) } else { none }
 
 fn linked_call() -> ServiceCall? { ServiceCall(try job_codes.parse(try router.query("job"))) }
+
+fn address_of(job: Job) -> Href { "/?job={job_codes.write(job)}" }
+
+pub fn link_to(job: Job) -> Text { "{window.origin}{address_of(job)}" }
 
 task keep_time {
   run while @is_running and @debrief is none and @report is none
@@ -108,6 +114,14 @@ pub fn start_sound() { start_over(Session(), none) }
 pub fn start_mystery() {
   hidden = Mystery(Random.below(1_000_000))
   start_over(hidden.session(), hidden)
+}
+
+pub fn draw_job() {
+  call = ServiceCall(Job.draw(Random.below(1_000_000)))
+  start_over(Session(), none)
+  router.replace(address_of(call.job))
+  @service_call = call
+  @is_running = false
 }
 
 fn start_over(fresh: Session, hidden: Mystery?) {

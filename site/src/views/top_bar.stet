@@ -3,7 +3,7 @@ import icons { Icon }
 import ../console { Speed }
 import ../words
 
-pub view TopBar(on.help) {
+pub view TopBar(on.help, on.service_call) {
   <header>
     <h1><Icon name={icons.fan}/>"The Room Driving the Fan"</h1>
     <ClockControls/>
@@ -17,6 +17,9 @@ pub view TopBar(on.help) {
         on.click={console.start_mystery()}
       >
         <Icon name={icons.search}/>"Mystery fault"
+      </button>
+      <button data-tip="Take a whole job, or set one for a class." on.click={on.service_call()}>
+        <Icon name={icons.wrench}/>"Service call"
       </button>
       <button class="icon" aria-label="How it works" data-tip="How it works" on.click={on.help()}>
         <Icon name={icons.info}/>
