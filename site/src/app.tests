@@ -43,6 +43,13 @@ test "the keys do what the guide says" {
   expect not tab.is_visible("Trim and respond")
 }
 
+test "the guide explains service calls, with the deadline and the six conditions" {
+  tab = open_paused()
+  tab.click("How it works")
+  expect shown(tab, "dialog h2") == ["Trim and respond", "Service calls"]
+  expect tab.is_visible("Sign off by 14:30.") and tab.count(css("dialog ol li")) == 6
+}
+
 fn numbers_in(text: Str) -> List<Int> {
   text.replace(",", "").replace("%", "").words().list().filter_map(word => word.to_int())
 }

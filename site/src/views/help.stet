@@ -1,7 +1,12 @@
-// How the controller works, and the keyboard's shortcuts.
+// How the controller and service calls work, and the keyboard's shortcuts.
 import widgets/dialog
 import widgets/shortcuts { Command }
 import ../rules/controller { most_response, response_per_request, trim }
+import ../rules/jobs { arrival_minute }
+import ../rules/movements { repair_minutes }
+import ../rules/reports { pressure_margin }
+import ../rules/service { deadline_minute }
+import ../words
 
 pub type Shortcut = pause | skip_hour | exclude | help
 
@@ -41,6 +46,38 @@ pub view Help(on.close) {
         "that's held shut takes less air and sends no requests."
       </p>
       <shortcuts.Sheet commands={commands}/>
+      <ServiceCallGuide/>
     </div>
   </dialog.Dialog>
+}
+
+view ServiceCallGuide() {
+  <h2>"Service calls"</h2>
+  <p>
+    <strong>"You get a job. "</strong>
+    "Draw one under Service call, or open an instructor's link. You arrive at "
+    "{words.time_of_day(arrival_minute)} to up to three hidden faults, and whatever settings were "
+    "left behind. Tests plot their readings, and it's up to you to read them."
+  </p>
+  <p>
+    <strong>"Repairs take time. "</strong>
+    "Each takes {repair_minutes} minutes, with the room's damper at its minimum, and one repair or "
+    "test runs at a time. Nothing tells you whether it was the right one, so check your work."
+  </p>
+  <p>
+    <strong>"Sign off by {words.time_of_day(deadline_minute)}. "</strong>
+    "The call ends by itself then, and unfinished work is dropped. You pass if all of these hold."
+  </p>
+  <ol>
+    <li>"No fault is left."</li>
+    <li>"No repair was needless."</li>
+    <li>"No room is excluded."</li>
+    <li>"At most one request is ignored."</li>
+    <li>"Every room is comfortable."</li>
+    <li>"The pressure is less than the sound floor's plus {pressure_margin} Pa."</li>
+  </ol>
+  <p>
+    <strong>"To set a job for a class, "</strong>
+    "give the floor its faults and settings, and choose Set this floor as a job."
+  </p>
 }
