@@ -13,7 +13,7 @@ test "a job opens paused at 10:30, with Reception chosen and its deadline on sho
   expect clock_and_fan(tab) == ["Day 1 10:30", "400 Pa"] and tab.is_visible("Run")
   expect shown(tab, ".headline h2, .room-panel h2") == ["Boardroom is driving the fan", "Reception"]
   expect tab.texts(tile(:boardroom, ".temperature")) == ["26.9° Hot"]
-  expect shown(tab, ".call-bar p")[0] == "Sign off by 14:30 · 240 min left"
+  expect shown(tab, ".call-bar p")[0] == "Sign off by 14:30 (240 min left)"
   expect tab.count(css("[role=alert]")) == 0
 }
 
@@ -56,7 +56,7 @@ test "reloading begins the job again" {
   arrival = tab.screen()
   tab.click(tile(:support))
   for key in ["x", "h", "p"] { tab.press(key) }
-  expect shown(tab, ".clock, .time-left") == ["Day 1 11:30", "· 180 min left"]
+  expect shown(tab, ".clock, .time-left") == ["Day 1 11:30", "(180 min left)"]
   tab.reload()
   expect tab.screen() == arrival
 }

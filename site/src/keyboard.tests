@@ -1,6 +1,7 @@
 // The keyboard never loses its place.
 import test_tabs { BrowserTab, css, wait }
-import ./helpers { open_paused, shown, tile }
+import ./helpers { open_job, open_paused, shown, tile }
+import ./rules/jobs { job_a }
 
 with test_tabs
 
@@ -69,12 +70,61 @@ test "a wrong call's button keeps the focus, and counts once" {
   expect shown(tab, ".debrief dd")[1] == "1"
 }
 
+test "a call's repair button keeps the focus, during its work and after it" {
+  tab = open_job(job_a())
+  tab.press_in("Free the damper", "enter")
+  wait(1.1s)
+  tab.press("enter")
+  expect tab.is_focused("Free the damper") and is_unavailable(tab, "Free the damper")
+  expect is_unavailable(tab, "Sign off")
+  tab.press("h")
+  expect tab.is_focused("Free the damper") and not is_unavailable(tab, "Free the damper")
+  expect shown(tab, ".repairs [role=status]") == ["Work finished"]
+}
+
+test "a key or a click that was meant for the page doesn't close a report that opens by itself" {
+  tab = open_job(job_a())
+  tab.focus("Skip an hour")
+  for _ in 0..5 { tab.press("enter") }
+  for key in ["space", "x", "h", "p"] { tab.press(key) }
+  tab.point_at(css("dialog"), -20.0, 20.0)
+  tab.pointer_down()
+  tab.pointer_up()
+  expect shown(tab, ".report h2") == ["Not passed"] and tab.downloads().is_empty()
+  tab.press("escape")
+  expect tab.is_focused(css("#fault-heading")) and shown(tab, ".clock") == ["Day 1 14:30"]
+}
+
+test "a report that opens over another dialog gives the focus back to it" {
+  tab = open_job(job_a())
+  for key in ["h", "h", "h", "p"] { tab.press(key) }
+  tab.click("Fast")
+  tab.click(each("How it works", "Service call"))
+  wait(7s)
+  expect tab.is_focused(css(".report h2"))
+  tab.press("escape")
+  expect tab.count(css(".report")) == 0 and has_focus_within(tab, "dialog")
+  tab.press("escape")
+  expect tab.count(css("dialog")) == 0 and has_focus_within(tab, "body")
+}
+
 // In the mystery the faulty room is chosen, so one of the three calls is right.
-type Screen = opening | mystery | debrief
+type Screen = opening | mystery | debrief | jobs | call | report
 
 fn open_on(screen: Screen) -> BrowserTab {
+  if screen is :call | :report {
+    tab = open_job(job_a())
+    if screen == :report { tab.click("Sign off") }
+    return tab
+  }
+
   tab = open_paused()
   if screen == :opening { return tab }
+  if screen == :jobs {
+    for button in ["Service call", "Set this floor as a job"] { tab.click(button) }
+    return tab
+  }
+
   tab.click("Mystery fault")
   tab.click("Pause")
   tab.click(css(".suspects tbody tr:first-child button"))
@@ -88,18 +138,17 @@ fn labels(tab: BrowserTab, buttons: Str) -> List<Text> {
 
 test "no button leaves the keyboard without a focus, even once its dialog has closed" {
   set_time_limit(180s)
+  screen = each(Screen.all)
+  buttons = if screen is :debrief | :jobs | :report { "dialog button" } else { "button" }
   var lost = List<Text>()
-  for screen in Screen.all {
-    buttons = if screen == :debrief { "dialog button" } else { "button" }
-    for i in 0..labels(open_on(screen), buttons).size {
-      tab = open_on(screen)
-      label = labels(tab, buttons)[i]
-      tab.focus(css(buttons, text: label))
-      tab.press("enter")
-      if tab.count(css("dialog")) > 0 { tab.press("escape") }
-      if not has_focus_within(tab, "body") { lost.push(label) }
-      tab.close()
-    }
+  for i in 0..labels(open_on(screen), buttons).size {
+    tab = open_on(screen)
+    label = labels(tab, buttons)[i]
+    tab.focus(css(buttons, text: label))
+    tab.press("enter")
+    if tab.count(css("dialog")) > 0 { tab.press("escape") }
+    if not has_focus_within(tab, "body") { lost.push(label) }
+    tab.close()
   }
 
   expect lost == []

@@ -1,6 +1,8 @@
-// Nothing in the suspects' table or the room's panel is cut off, from 320 pixels up.
+// Nothing in the suspects' table, the room's panel or a service call is cut off, from 320 pixels
+// up.
 import test_tabs { BrowserTab, css }
-import ./helpers { open_paused, shown, tile }
+import ./helpers { open_job, open_paused, shown, tile }
+import ./rules/jobs { job_b }
 import ./rules/places { Place }
 
 with test_tabs
@@ -101,4 +103,49 @@ test "the room's controls fit at every width, with long prices or a wrong call" 
   }
 
   expect widths_that_fail(tab, () => controls_fit(tab)) == []
+}
+
+test "a small phone keeps the ways to begin again on one row" {
+  tab = open_paused()
+  tab.resize(each(320, 375), 800)
+  boxes = tab.bounding_boxes(css(".starts button"))
+  expect boxes.size == 4 and boxes.all(box => box.y == boxes[0].y)
+  expect not tab.overflows_horizontally(css("html, .starts button"))
+}
+
+test "a call's controls fit at every width, during a repair and after it" {
+  set_time_limit(180s)
+  tab = open_job(job_b())
+  tab.click(tile(:print_room))
+  tab.click("Replace the duct")
+  tab.click("Pause")
+  if each(false, true) { tab.click("Skip an hour") }
+  expect widths_that_fail(tab, () => {
+    fits(tab, ".room-panel", "button, input, label, dl, .news p")
+      and fits(tab, ".call-bar", "p, button")
+      and table_fits(tab)
+      and not tab.overflows_horizontally(css("html"))
+  }) == []
+}
+
+fn dialog_fits(tab: BrowserTab, width: Int) -> Bool {
+  frame = tab.bounding_box(css("dialog"))
+  0.0 <= frame.x
+    and frame.x + frame.width <= F64(width)
+    and fits(tab, "dialog", "h2, p, li, button, textarea")
+}
+
+test "a job's link, the guide and a report fit their dialogs" {
+  width = each(320, 360, 480, 1280)
+  tab = open_job(job_b())
+  tab.resize(width, 700)
+  tab.click("Sign off")
+  expect dialog_fits(tab, width)
+  for button in ["Back to the floor", "Service call", "Set this floor as a job", "Copy link"] {
+    tab.click(button)
+  }
+
+  expect dialog_fits(tab, width)
+  for key in ["escape", "?"] { tab.press(key) }
+  expect dialog_fits(tab, width)
 }

@@ -15,5 +15,6 @@ strong { color: var(--test) }
 
 @media (max-width: 760px) {
   .call-bar { grid-template-columns: 1fr auto }
+  .time-left { display: block }
   .hint { grid-area: 2 / 1 / 3 / 3 }
 }

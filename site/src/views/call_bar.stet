@@ -7,7 +7,8 @@ pub view CallBar(call: ServiceCall) {
   <section class="call-bar" aria-label="The service call">
     <p>
       <strong>"Sign off by {words.time_of_day(deadline_minute)}"</strong>
-      <span class="time-left">" · {deadline_minute - call.session.floor.minute} min left"</span>
+      " "
+      <span class="time-left">"({deadline_minute - call.session.floor.minute} min left)"</span>
     </p>
     <p class="hint">"Repair each hidden fault, undo any workaround, and let the floor recover."</p>
     <button

@@ -8,9 +8,10 @@ h1 :global(svg) { color: var(--air) }
 
 @media (max-width: 480px) {
   .row { flex: 1 1 100%; justify-content: space-between; --gap: 4px }
-  .primary { flex: 1 }
   .clock, .pause { min-width: 3.2rem }
   .clock { line-height: 1.1 }
   .clock small { display: block }
   .clock ~ button :global(svg) { display: none }
+  .starts button:not(.icon) { flex: auto; padding-inline: 4px }
+  .starts button:not(.icon) :global(svg) { display: none }
 }

@@ -7,7 +7,7 @@ pub view TopBar(on.help, on.service_call) {
   <header>
     <h1><Icon name={icons.fan}/>"The Room Driving the Fan"</h1>
     <ClockControls/>
-    <div class="row">
+    <div class="row starts">
       <button data-tip="Start a new day with no faults." on.click={console.start_sound()}>
         <Icon name={icons.rotate_ccw}/>"Start over"
       </button>
