@@ -99,6 +99,7 @@ pub fn Floor.advance(edit self) {
 
   // Time alone starts no test, and neither makes nor mends a fault.
   claim if old @trial is none { @trial is none }
+  claim @trial == (old @trial)?.after_minute()
   claim every i, room in @rooms { room.fault == (old @rooms)[i].fault }
 
   rooms = @rooms.map(room => @room_after_minute(room))

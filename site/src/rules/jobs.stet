@@ -41,7 +41,12 @@ pub fn Job.of_floor(floor: Floor) -> Job? {
   }
 
   var faults = Map<Place, Fault>()
-  for room in floor.rooms {
+  for i, room in floor.rooms {
+    invariant faults.size == floor.rooms[..i].count(it => it.fault is not none)
+    invariant every place: Place {
+      faults.get(place) == if Int(place) < i { floor.room(place).fault } else { none }
+    }
+
     if room.fault is some(fault) { faults[room.place] = fault }
   }
 
@@ -61,7 +66,17 @@ pub fn Job.session(self) -> Session {
   var session = Session()
   session.run(setup_minute)
   session.set_ignored(@ignored)
-  for place in Place.all {
+  for i, place in Place.all {
+    invariant session.floor.minute == setup_minute and session.floor.trial is none
+    invariant session.floor.controller.ignored == @ignored
+    invariant every other: Place {
+      session.floor.room(other).fault == if Int(other) < i { @faults.get(other) } else { none }
+    }
+
+    invariant every other: Place {
+      Int(other) >= i or session.floor.is_excluded(other) == @excluded.has(other)
+    }
+
     if @faults.get(place) is some(fault) { session.set_fault(place, fault) }
     session.set_excluded(place, @excluded.has(place))
   }

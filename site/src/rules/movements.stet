@@ -33,7 +33,9 @@ pub fn Trial.moves(self, place: Place) -> Bool { @work == :testing(:open_all) or
 
 // The opening that a room's damper is held at for the coming minute.
 pub fn Trial.opening_for(self, place: Place) -> Percent? {
-  claim if @work == :repairing { result == if place == @place { some(0) } else { none } }
+  claim if @work == :repairing {
+    result == if place == @place { some(0) } else { none }
+  }
 
   if not @moves(place) { return none }
   if @work is :testing(movement) { movement.openings[@minutes_done] } else { 0 }

@@ -9,6 +9,10 @@ import ./service { Entry, ServiceCall, was_mended }
 pub const most_ignored_to_pass = 1
 pub const pressure_margin = 40
 
+type Condition = Int where 1 <= it <= 6
+
+const conditions: List<Condition> = [1, 2, 3, 4, 5, 6]
+
 // The ways to miss each of the six conditions, with what's at issue.
 pub type Unmet =
   | faults_left(List<Place>)
@@ -53,9 +57,33 @@ spec fn holds(call: ServiceCall, condition: Int) -> Bool {
   }
 }
 
+// Whether this has just the rooms at issue, or the true figures.
+spec fn is_true_of(call: ServiceCall, unmet: Unmet) -> Bool {
+  floor = call.session.floor
+  every place: Place {
+    match unmet {
+      :faults_left(places) => places.has(place) == (floor.room(place).fault is not none)
+      :needless_repairs(places) => places.has(place) == call.needless.any(it => it.place == place)
+      :excluded(places) => places.has(place) == floor.is_excluded(place)
+      :ignoring(count) => count == floor.controller.ignored
+      :uncomfortable(rooms) =>
+        rooms.any(it => it.place == place) == (floor.room(place).comfort() != :comfortable)
+      :pressure(actual, sound) =>
+        actual == floor.controller.pressure and sound == call.session.twin.controller.pressure
+    }
+  }
+}
+
 pub fn Report.new(call: ServiceCall) -> Report {
   // A call passes just when all six conditions hold.
   claim result.is_passed() == every condition in 1..=6 { holds(call, condition) }
+
+  // Just the conditions that are unmet are listed, each with what's at issue.
+  claim every condition in 1..=6 {
+    result.unmet.any(unmet => condition_number(unmet) == condition) != holds(call, condition)
+  }
+
+  claim every unmet in result.unmet { is_true_of(call, unmet) }
 
   // Nobody passes without the right repair for each of the job's faults, in its own room.
   claim every place: Place {
@@ -69,51 +97,47 @@ pub fn Report.new(call: ServiceCall) -> Report {
 
   Report {
     job: call.job,
-    unmet: unmet_in(call),
+    unmet: conditions.filter_map(condition => check(call, condition)),
     minutes: call.session.floor.minute - arrival_minute,
     wasted_watt_hours: costs.watt_hours(call.session.wasted_watt_minutes - call.wasted_on_arrival),
     log: call.log.map(entry => (entry, outcome_of(call, entry))),
   }
 }
 
-fn unmet_in(call: ServiceCall) -> List<Unmet> {
-  // Just the conditions that are unmet are listed, each with just the rooms at issue.
-  claim every condition in 1..=6 {
-    result.any(unmet => condition_number(unmet) == condition) != holds(call, condition)
-  }
-
-  spec ended = call.session.floor
-  claim every unmet in result {
-    every place: Place {
-      match unmet {
-        :faults_left(places) => places.has(place) == (ended.room(place).fault is not none)
-        :needless_repairs(places) => places.has(place) == call.needless.any(it => it.place == place)
-        :excluded(places) => places.has(place) == ended.is_excluded(place)
-        :ignoring(count) => count == ended.controller.ignored
-        :uncomfortable(rooms) =>
-          rooms.any(it => it.place == place) == (ended.room(place).comfort() != :comfortable)
-        :pressure(actual, sound) =>
-          actual == ended.controller.pressure and sound == call.session.twin.controller.pressure
-      }
-    }
+// What's at issue, or none if the condition holds.
+fn check(call: ServiceCall, condition: Condition) -> Unmet? {
+  claim (result is none) == holds(call, condition)
+  claim if result is some(unmet) {
+    condition_number(unmet) == condition and is_true_of(call, unmet)
   }
 
   floor = call.session.floor
-  faulty = Place.all.filter(place => floor.room(place).fault is not none)
-  needless = Place.all.filter(place => call.needless.any(repair => repair.place == place))
-  excluded = Place.all.filter(place => floor.is_excluded(place))
-  ignored = floor.controller.ignored
-  suffering = floor.rooms.filter(room => room.comfort() != :comfortable)
-  (actual, sound) = (floor.controller.pressure, call.session.twin.controller.pressure)
-
-  var unmet = List<Unmet>()
-  if not faulty.is_empty() { unmet.push(:faults_left(faulty)) }
-  if not needless.is_empty() { unmet.push(:needless_repairs(needless)) }
-  if not excluded.is_empty() { unmet.push(:excluded(excluded)) }
-  if ignored > most_ignored_to_pass { unmet.push(:ignoring(ignored)) }
-  if not suffering.is_empty() { unmet.push(:uncomfortable(suffering)) }
-  if actual >= sound + pressure_margin { unmet.push(:pressure(actual, sound)) }
-  unmet
+  match condition {
+    1 => {
+      faulty = Place.all.filter(place => floor.room(place).fault is not none)
+      if faulty.is_empty() { none } else { :faults_left(faulty) }
+    }
+    2 => {
+      worked_on = Place.all.filter(place => call.needless.any(repair => repair.place == place))
+      if worked_on.is_empty() { none } else { :needless_repairs(worked_on) }
+    }
+    3 => {
+      excluded = Place.all.filter(place => floor.is_excluded(place))
+      if excluded.is_empty() { none } else { :excluded(excluded) }
+    }
+    4 => {
+      ignored = floor.controller.ignored
+      if ignored <= most_ignored_to_pass { none } else { :ignoring(ignored) }
+    }
+    5 => {
+      suffering = floor.rooms.filter(room => room.comfort() != :comfortable)
+      if suffering.is_empty() { none } else { :uncomfortable(suffering) }
+    }
+    6 => {
+      (actual, sound) = (floor.controller.pressure, call.session.twin.controller.pressure)
+      if actual < sound + pressure_margin { none } else { :pressure(actual, sound) }
+    }
+  }
 }
 
 fn outcome_of(call: ServiceCall, entry: Entry) -> Outcome {

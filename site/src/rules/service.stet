@@ -3,7 +3,7 @@
 import ./controller { Ignored }
 import ./faults { Kind }
 import ./jobs { Job, arrival_minute }
-import ./movements { Movement, repair_minutes }
+import ./movements { Movement, Trial, repair_minutes }
 import ./places { Place }
 import ./session { Session }
 
@@ -88,13 +88,18 @@ pub fn ServiceCall.act(edit self, action: Action) {
   spec before = old @session.floor
   claim identical(self, old self) or @log == old @log + [Entry { minute: before.minute, action }]
 
-  // One repair or test runs at a time.
+  // One repair or test runs at a time, and the settings can be changed meanwhile.
   claim if before.trial is not none {
     @session.floor.trial == before.trial and @repair == old @repair
   }
 
-  claim if before.trial is none and not @is_over and action is :repair(kind, place) {
-    @repair == Repair { began: before.minute, kind, place }
+  claim @is_over or match action {
+    :move(movement, place) =>
+      before.trial is not none or @session.floor.trial == Trial(:testing(movement), place)
+    :repair(kind, place) => before.trial is not none
+      or @repair == Repair { began: before.minute, kind, place }
+    :exclude(place, is_excluded) => @session.floor.is_excluded(place) == is_excluded
+    :ignore(count) => @session.floor.controller.ignored == count
   }
 
   if not @allows(action) { return }
@@ -167,4 +172,35 @@ pub fn ServiceCall.sign_off(edit self) {
 pub fn ServiceCall.has_just_repaired(self) -> Bool {
   latest = @log.last_where(entry => entry.action is :move(_, _) | :repair(_, _))
   @repair is none and latest?.action is some(:repair(_, _))
+}
+
+// While a repair runs, nothing shows whether it's the right one. Its kind makes no difference to
+// the session when it starts, or in any minute but its last.
+pub proof fn starts_alike(call: ServiceCall, place: Place, one: Kind, other: Kind) {
+  claim identical(
+    after_action(call, :repair(one, place)).session,
+    after_action(call, :repair(other, place)).session,
+  )
+}
+
+pub proof fn runs_alike(one: ServiceCall, other: ServiceCall) {
+  require identical(one.session, other.session)
+    and one.session.floor.trial is some(trial)
+    and trial.minutes_left() > 1
+  claim if after_minute(one) returns first {
+    if after_minute(other) returns second { identical(first.session, second.session) }
+  }
+}
+
+// These two are only for the proofs above.
+fn after_action(call: ServiceCall, action: Action) -> ServiceCall {
+  var next = call
+  next.act(action)
+  next
+}
+
+fn after_minute(call: ServiceCall) -> ServiceCall {
+  var next = call
+  next.advance()
+  next
 }

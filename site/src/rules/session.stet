@@ -72,6 +72,9 @@ pub type Session {
   claim @twin.trial is none and @twin.rooms.all(room => room.fault is none)
 
 pub fn Session.new() -> Session {
+  claim result.floor.minute == 0 and result.floor.trial is none
+  claim every place: Place { result.floor.room(place).fault is none }
+
   start = Floor()
   pressure = start.controller.pressure
   commands = start.rooms.map(room => Int(room.command))
@@ -82,7 +85,15 @@ pub fn Session.new() -> Session {
 pub fn Session.run(edit self, minutes: Size) {
   claim @floor.minute == old @floor.minute + minutes
 
-  for _ in 0..minutes {
+  // Time alone neither makes nor mends a fault, and only moves on the work that's under way.
+  claim every place: Place { @floor.room(place).fault == (old @floor).room(place).fault }
+  claim if old @floor.trial is none { @floor.trial is none }
+  claim if minutes == 1 { @floor.trial == (old @floor.trial)?.after_minute() }
+
+  for done in 0..minutes {
+    invariant if done == 0 { @floor.trial == old @floor.trial }
+    invariant if done == 1 { @floor.trial == (old @floor.trial)?.after_minute() }
+
     moving = Place.all.filter(place => @floor.is_under_test(place))
     @advance()
     for place in moving { @note(findings.take_reading(@floor, place)) }
@@ -110,6 +121,8 @@ fn Session.advance(edit self) {
   spec before = old @floor
   claim @floor.minute == before.minute + 1
   claim @floor.controller.pressure == before.controller.pressure_after(before.counted_requests())
+  claim @floor.trial == before.trial?.after_minute()
+  claim every place: Place { @floor.room(place).fault == before.room(place).fault }
 
   // The twin goes by its own vote and its own air.
   spec twin = old @twin
@@ -159,6 +172,10 @@ pub fn Session.set_fault(edit self, place: Place, fault: Fault?) {
     }
   }
 
+  claim every other: Place {
+    @floor.room(other).fault == if other == place { fault } else { (old @floor).room(other).fault }
+  }
+
   // Every vote on record comes before the repair.
   claim if fault is none { @history.all(sample => @is_repaired_since(sample, place)) }
 
@@ -170,6 +187,7 @@ pub fn Session.set_fault(edit self, place: Place, fault: Fault?) {
 // Takes the room's fault away if it's of this kind, and returns whether it was.
 pub fn Session.finish_repair(edit self, place: Place, kind: Kind) -> Bool {
   claim result == ((old @floor).room(place).fault?.kind() == kind)
+  claim @floor.trial == old @floor.trial
   claim every other: Place {
     @floor.room(other).fault
       == if result and other == place { none } else { (old @floor).room(other).fault }

@@ -13,7 +13,13 @@ pub view CallBar(call: ServiceCall) {
     <p class="hint">"Repair each hidden fault, undo any workaround, and let the floor recover."</p>
     <button
       aria-disabled={call.is_busy()}
-      data-tip={if call.is_busy() { "The work has to finish first." } else { "End the call, and see its report." }}
+      data-tip={
+        if call.is_busy() {
+          "The work has to finish first."
+        } else {
+          "End the call, and see its report."
+        }
+      }
       on.click={console.sign_off()}
     >
       "Sign off"
