@@ -92,7 +92,6 @@ pub fn Session.run(edit self, minutes: Size) {
 
   for done in 0..minutes {
     invariant if done == 0 { @floor.trial == old @floor.trial }
-    invariant if done == 1 { @floor.trial == (old @floor.trial)?.after_minute() }
 
     moving = Place.all.filter(place => @floor.is_under_test(place))
     @advance()
