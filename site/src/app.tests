@@ -1,5 +1,6 @@
 import test_tabs { BrowserTab, css, open_tab, wait }
-import ./helpers { open_paused, shown, tile }
+import ./helpers { open_job, open_paused, shown, tile }
+import ./rules/jobs { job_b }
 import ./rules/places { Place }
 
 with test_tabs
@@ -99,6 +100,16 @@ test "clicking at random never breaks the page" {
   tab = open_tab("/")
   tab.run_random_steps(80)
   expect tab.count(css(".room")) == 12
+  check_readings(tab)
+}
+
+test "clicking at random in a service call never shows a fault while it lasts" {
+  set_time_limit(120s)
+  tab = open_job(job_b())
+  always(
+    () => tab.count(css(".call-bar")) == 0 or tab.count(css(".fault, .finding, .severity")) == 0,
+    () => tab.run_random_steps(40),
+  )
   check_readings(tab)
 }
 
