@@ -61,9 +61,6 @@ A call passes just when all six of these hold.
 5. Every room is comfortable.
 6. The pressure is less than the sound floor's plus 40 Pa.
 
-During a call the page never names a hidden fault, and while a repair runs, nothing shows whether
-it's the right one. The same job, with the same actions at the same minutes, gives the same report.
-
 ## The rules that it keeps
 
 **Air leaving the fan equals the air reaching rooms plus leaks, within rounding.**
@@ -86,16 +83,16 @@ it's the right one. The same job, with the same actions at the same minutes, giv
   that were cast, the settings that were in force and its true count.
 - *Only tested.* How much air a thermostat wants, and whether a room sends one, two or three
   requests. Generated sessions are also compared with a plain model of the vote.
-- *Not covered.* Starting over or starting a mystery begins a new session, at its own pressure.
+- *Not covered.* Starting over, a mystery or a job begins a new session, at its own pressure.
 
 **A room excluded from the vote still shows its discomfort and keeps its minimum damper opening.**
 
-- *Proved.* No damper is ever below its minimum, or below 15%, even when it's excluded, stuck or
-  under test. Excluding a room changes only that room's vote, and every room warms and moves its
-  damper by the same rule, with or without one. From 0 to 100 °C, a room's comfort follows its
-  temperature, except within 0.01° of a boundary. Cold, comfortable, warm and hot each have a word
-  of their own. An excluded room is always among the listed suspects, and is never named as driving
-  the fan. Unless the headline is about the fan, it counts every uncomfortable room.
+- *Proved.* No damper is ever below its minimum, or below 15%, even when it's excluded, stuck,
+  under test or under repair. Excluding a room changes only that room's vote, and every room warms
+  and moves its damper by the same rule, with or without one. From 0 to 100 °C, a room's comfort
+  follows its temperature, except within 0.01° of a boundary. Cold, comfortable, warm and hot each
+  have a word of their own. An excluded room is always among the listed suspects, and is never named
+  as driving the fan. Unless the headline is about the fan, it counts every uncomfortable room.
 - *Only tested.* Each room's own minimum, what the words are, and that the page shows them. Tests
   exclude all twelve rooms, some cold, some warm and some hot, and read each one's tile, row and
   panel at a laptop's width and a phone's. site/test/colors.mjs checks the painted colors in those
@@ -105,7 +102,8 @@ it's the right one. The same job, with the same actions at the same minutes, giv
 
 - *Proved.* A named room is asking in this minute's vote, or asked in a recorded one that came after
   its latest repair. Taking a fault away dates a repair of that room alone, after every vote on
-  record and before every later one. Changing a fault doesn't, and neither rewrites a vote.
+  record and before every later one. So does a call's repair when it finishes, needless or not.
+  Changing a fault doesn't, and none of these rewrites a vote.
 - *Only tested.* Which recent vote counts as the last one won, and that all its winners are named.
   Generated sessions are compared with a diary of votes, from which each repair erases its room.
 
@@ -114,6 +112,36 @@ it's the right one. The same job, with the same actions at the same minutes, giv
 - *Proved.* A room that's cold, warm or hot is in the list. Each row has its true rank, and the rows
   are in the ranking's order.
 - *Only tested.* That the table draws that list, and drops a quiet room once it's comfortable.
+
+**A call passes just when all six conditions hold.**
+
+- *Proved.* The verdict is "Passed" just then. The report has just the unmet conditions, each with
+  just the rooms at issue or the true figures. Nobody passes without having begun the right repair
+  for each of the job's faults, in its own room, at least 30 minutes before. When a repair's 30
+  minutes are up, its room's fault goes if it's of that kind, and otherwise the repair is needless.
+  Before then it's neither. One repair or test runs at a time, and a call can be signed off just
+  when none does. Otherwise it ends at 14:30, with no work under way, and then nothing changes it.
+- *Only tested.* The report's other words, its energy, and which work it marks as needless or
+  unfinished. That a repair holds a damper as Close does, and that a job is in force from 9:00.
+  Generated calls are compared with a plain model, and a hundred drawn jobs are played to a pass.
+
+**During a call the page never names a hidden fault, and while a repair runs, nothing shows whether
+it's the right one.**
+
+- *Proved.* Which repair was chosen makes no difference to the session until that repair's time is
+  up. The session has the floor, its history and the readings, from which every figure and price is
+  worked out.
+- *Only tested.* All that the page draws. For each kind of fault, a test compares the page's text at
+  each minute of the three repairs, and looks for the fault's name. Another clicks at random.
+
+**The same job, with the same actions at the same minutes, gives the same report.**
+
+- *Proved.* Each action that takes effect is logged at its own minute, and the report has that log.
+  A job opens with just its own faults and settings, and one that's set from a floor has just that
+  floor's. A code is accepted only if it's exactly the one that its job would be given.
+- *Only tested.* The rule itself. A call uses no clock and no random numbers, and generated calls
+  give one report whether time passes 1, 5 or 60 minutes at a step. That a code reads back as its
+  job, and is refused with any one character changed, missing or added, is tested on generated jobs.
 
 These are proved too.
 
@@ -140,7 +168,8 @@ a number and isn't negative are checked at run time, and it's only tested that n
   excluding just one of several faulty rooms may save nothing. A sound room's vote is priced with
   the faulty rooms left out too, so one with no requests can show a few tens of watt-hours.
 - A new session begins at its own pressure, which isn't a rise. "Start over" goes to 220 Pa, even
-  from 160 Pa, and a mystery begins with the fan already driven up. Both reset the clock and chart.
+  from 160 Pa, and a mystery or a job may begin with the fan already driven up. Each resets the clock
+  and chart.
 - Between won votes the headline looks back ten minutes, so that it doesn't flicker as the pressure
   hunts. It counts nothing that a room asked before its latest repair, either to decide whether a
   vote was won or to name rooms. Solving a mystery is a repair, and so is a service call's finished
@@ -157,11 +186,22 @@ a number and isn't negative are checked at run time, and it's only tested that n
 - From 320 pixels up, each suspect's rank, room, requests, temperature, discomfort, "No vote" mark
   and cost can be read without scrolling sideways, and the room's controls stay within their panel's
   padding. A row wraps only where it wouldn't fit. Below 360 pixels the table's letters are smaller,
-  and a test's price goes under its title. That's tested at widths from 320 to 1,600.
+  and a test's price goes under its title. That's tested at widths from 320 to 1,600, with a call's
+  repairs and deadline too. A job's link, the guide and the report are tested at four widths.
 - A test's button keeps the focus during and after its test, and so does a wrong call's. Both look
   unavailable and are announced so, and pressing them does nothing. After Repair, or once a debrief
   closes, the focus is on the heading over the room's fault controls, where Enter and Space do
   nothing. A test presses every button with words on it, and checks that something has the focus.
+- A call's repair buttons and Sign off keep the focus in the same way while they're unavailable, and
+  so does "Set this floor as a job". A report can open by itself, so a click outside doesn't close it,
+  and the focus starts on its verdict. Once it closes, the focus is on that same heading in the
+  room's panel, or back in any dialog that the report had opened over.
+- A drawn job ignores one request, and its excluded room may be any of the twelve.
+- A call's job is in the page's address until its report closes, so a reload with the report open
+  also begins the job again. The clock goes on behind the guide during a call, as at any other time.
+- "Work finished" stays in the room's panel, whichever room is chosen, until the next test or repair.
+- Work that's dropped at 14:30 is in the report, marked unfinished, and such a repair is never
+  needless. Each step of the "Requests to ignore" slider is a change of setting.
 - No test movement boosts the fan, since that would break the second rule.
 - A room has one fault at a time, and one test runs at a time. Starting a test starts the clock.
 - A day runs from 8:00 to 18:00, and nights are skipped. The numbers are chosen for teaching, and
@@ -169,10 +209,12 @@ a number and isn't negative are checked at run time, and it's only tested that n
 
 ## The code
 
-site/src/rules has the simulation and its claims, with no vars or views. Start at floor.stet.
-site/src/console.stet has the page's state, and site/src/views draws it.
+site/src/rules has the simulation and its claims, with no vars or views. Start at floor.stet, and for
+service calls at service.stet. site/src/console.stet has the page's state, and site/src/views draws it.
 
 It uses Stet's look, icons, data table, zoomable frame, dialogs, tooltips and shortcuts. It leaves
 out tabs and resizable panes, since a trainee needs to see the plan, the test and the vote at once,
-and toasts, since a finding should stay beside its plot. The charts are plain SVG, as Stet's kit has
-no part for them.
+and toasts, since a finding should stay beside its plot, and a notice until it's been read. "Service
+call" opens a dialog and not a menu, since it has reasons and a link to show. A report is lines of
+text and not a table, so that it reads the same when it's saved. The charts are plain SVG, as Stet's
+kit has no part for them.

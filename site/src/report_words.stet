@@ -2,8 +2,7 @@
 import ./rules/job_codes
 import ./rules/jobs { Job, arrival_minute }
 import ./rules/places { Place }
-import ./rules/reports { Outcome, Report, Unmet, condition_number }
-import ./rules/reports { most_ignored_to_pass, pressure_margin }
+import ./rules/reports { Outcome, Report, Unmet }
 import ./rules/service { Action, Entry }
 import ./words
 
@@ -16,7 +15,8 @@ pub fn verdict(report: Report) -> Str {
 }
 
 pub fn sections(report: Report) -> List<Section> {
-  unmet = report.unmet.map(it => "Condition {condition_number(it)} is unmet. {shortfall(it)}")
+  unmet =
+    report.unmet.map(it => "Condition {reports.condition_number(it)} is unmet. {shortfall(it)}")
   log = report.log.map(((entry, outcome)) => log_line(entry, outcome))
   [
     Section { title: "Conditions", lines: or_just(unmet, "All six are met.") },
@@ -45,7 +45,8 @@ fn shortfall(unmet: Unmet) -> Text {
     :faults_left(places) => "A fault is left in: {titles(places)}."
     :needless_repairs(places) => "A repair was needless in: {titles(places)}."
     :excluded(places) => "Excluded from the vote: {titles(places)}."
-    :ignoring(count) => "{count} requests are ignored, and at most {most_ignored_to_pass} may be."
+    :ignoring(count) =>
+      "{count} requests are ignored, and at most {reports.most_ignored_to_pass} may be."
     :uncomfortable(rooms) => {
       feelings = rooms.map(room => {
         "{room.place.title} at {words.degrees(room.temperature)}° {words.feeling(room.comfort())}"
@@ -54,7 +55,7 @@ fn shortfall(unmet: Unmet) -> Text {
       "Uncomfortable: {feelings.join(", ")}."
     }
     :pressure(actual, sound) => "The pressure is {actual} Pa against the sound floor's {sound} Pa, "
-      + "and has to be less than {pressure_margin} Pa above it."
+      + "and has to be less than {reports.pressure_margin} Pa above it."
   }
 }
 
