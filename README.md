@@ -20,11 +20,25 @@ The page opens on a stuck damper in the boardroom. Click any room to choose it.
 - **Test its damper.** Close it, open it, sweep it, or open them all. Each movement shows its price
   in fan energy first, and plots the air that came through against a sound room's.
 - **Work around it.** Exclude the room from the vote, or ignore more requests, and see who pays.
+- **Turn up the lowest pressure,** and watch the fan waste energy with no room to blame.
 - **Try a mystery.** The page hides a fault, and you name its room and its cause.
 - **Take a service call.** Find up to three hidden faults, repair them, undo any workaround, and
   sign off.
 
 Press `?` for a short guide and the keys. Nothing is saved between visits.
+
+## The lowest pressure
+
+The "Lowest pressure" slider sets where trimming ends, from 60 to 300 Pa in steps of 10. A trim that
+would pass it stops on it. Prices take it into account, and the sound floor keeps 60 Pa, so what the
+setting costs shows as waste. Where the headline would say that the fan is easing down, but the
+setting leaves nothing to trim, it says "The lowest pressure is holding the fan up".
+
+**Turning it up never raises the pressure,** since only requests may do that. A pressure that's
+already below the setting isn't trimmed, so it stays where it is until a vote raises it.
+
+Start over, a mystery or a job puts it back to 60 Pa. A job doesn't carry it, and during a call it's
+unavailable.
 
 ## Service calls
 
@@ -46,6 +60,7 @@ missing, the ordinary page opens, with a notice.
   repair or test runs at a time. Meanwhile the room's damper is told its minimum, and prices assume
   that any fault will stay. Then the room's fault goes if it's of that kind, and otherwise the repair
   was needless. Either way the page says only "Work finished", and the room's readings are cleared.
+- **Opening the guide** during a call pauses the clock, until the trainee starts it again.
 - **Signing off** is unavailable during a repair or a test. At 14:30 the call ends by itself. A
   repair that finishes just then counts, and unfinished work is dropped.
 - **The report** gives the verdict, the unmet conditions, the job, the minutes, the energy since
@@ -198,7 +213,7 @@ a number and isn't negative are checked at run time, and it's only tested that n
   room's panel, or back in any dialog that the report had opened over.
 - A drawn job ignores one request, and its excluded room may be any of the twelve.
 - A call's job is in the page's address until its report closes, so a reload with the report open
-  also begins the job again. The clock goes on behind the guide during a call, as at any other time.
+  also begins the job again. Outside a call, the clock goes on behind the guide.
 - "Work finished" stays in the room's panel, whichever room is chosen, until the next test or repair.
 - Work that's dropped at 14:30 is in the report, marked unfinished, and such a repair is never
   needless. Each step of the "Requests to ignore" slider is a change of setting.
