@@ -25,3 +25,20 @@ test "an excluded room isn't counted until it's let back in" {
   controller.hold_vote(ballots)
   expect controller.count(ballots) == 4 and controller.pressure == 211
 }
+
+fn with_lowest(pressure: Pascals, lowest: Lowest) -> Controller {
+  var controller = Controller(pressure)
+  controller.set_lowest(lowest)
+  controller
+}
+
+test "a trim that would pass the lowest pressure stops on it" {
+  expect [255, 254, 252, 250].map(pressure => Int(with_lowest(pressure, 250).pressure_after(0)))
+    == [251, 250, 250, 250]
+}
+
+test "a pressure below the setting isn't trimmed, and only requests raise it, by their usual step" {
+  controller = with_lowest(133, 300)
+  expect controller.pressure == 133
+  expect [0, 1, 2, 36].map(count => Int(controller.pressure_after(count))) == [133, 133, 138, 148]
+}

@@ -1,4 +1,4 @@
-import ./controller { Ignored }
+import ./controller { Ignored, Lowest }
 import ./faults { Kind }
 import ./session { Session }
 
@@ -32,6 +32,16 @@ test "a movement costs what the meter then shows" {
   tested.start_trial(movement, :legal)
   cost = of_movement(untested.floor, movement, :legal)
   expect F64(cost).is_near(metered(tested, untested, 45), 0.5)
+}
+
+test "prices go by the lowest pressure, whether the fan is above it or below" (lowest: Lowest) {
+  var session = Session.with_fault(:sales, :stuck(25), 30, each(0, 90))
+  session.set_lowest(lowest)
+  var excluded = session, tested = session
+  excluded.set_excluded(:sales, true)
+  tested.start_trial(:close, :sales)
+  expect F64(of_vote(session.floor, :sales)).is_near(metered(session, excluded, 120), 0.51)
+  expect F64(of_movement(session.floor, :close, :sales)).is_near(metered(tested, session, 45), 0.51)
 }
 
 test "three heaters that each send one request don't hide each other's cost" {

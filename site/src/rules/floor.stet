@@ -1,6 +1,6 @@
 // The whole floor at one minute: the rooms, the controller, and the air that's moving between them.
 import ./airflow { Flow }
-import ./controller { Ballot, Controller, Ignored, Requests, tally }
+import ./controller { Ballot, Controller, Ignored, Lowest, Requests, tally }
 import ./ducts { Air }
 import ./faults { Fault }
 import ./movements { Movement, Trial }
@@ -27,6 +27,7 @@ pub type Floor {
     @minute == old @minute and @controller.pressure == old @controller.pressure
   }
   claim every method except [set_ignored] { @controller.ignored == old @controller.ignored }
+  claim every method except [set_lowest] { @controller.lowest == old @controller.lowest }
   claim every method except [set_excluded] {
     identical(@controller.excluded, old @controller.excluded)
   }
@@ -142,6 +143,12 @@ pub fn Floor.set_ignored(edit self, ignored: Ignored) {
   claim @controller.ignored == ignored
 
   @controller.set_ignored(ignored)
+}
+
+pub fn Floor.set_lowest(edit self, lowest: Lowest) {
+  claim @controller.lowest == lowest
+
+  @controller.set_lowest(lowest)
 }
 
 pub fn Floor.set_excluded(edit self, place: Place, is_excluded: Bool) {

@@ -1,6 +1,6 @@
 // A training session. Beside the trainee's floor runs a sound twin, which has no faults and keeps
 // the usual settings, so the gap between the two is what the trainee's floor wastes.
-import ./controller { Ballot, Ignored, tally }
+import ./controller { Ballot, Ignored, Lowest, least_pressure, tally }
 import ./faults { Fault, Kind }
 import ./findings { Reading }
 import ./floor { Floor }
@@ -19,6 +19,7 @@ pub data Sample {
   excluded: Set<Place> = Set(),
   counted: Int = 0,
   ignored: Int = 0,
+  lowest: Int = least_pressure,
 }
 
 pub fn Sample.requests_from(self, place: Place) -> Int {
@@ -40,6 +41,10 @@ pub type Session {
   claim every i in 1..@history.size {
     @history[i].pressure <= @history[i - 1].pressure or @history[i].counted > @history[i].ignored
   }
+  // No vote trims the pressure to less than the lowest that was set for it.
+  claim every i in 1..@history.size {
+    @history[i].pressure >= min(@history[i - 1].pressure, @history[i].lowest)
+  }
   // A vote's count is that of its own ballots, less those of the rooms that were excluded from it.
   claim every sample in @history { sample.counted == tally(sample.ballots, sample.excluded) }
   // No minute is missing from the record.
@@ -52,12 +57,17 @@ pub type Session {
     terms = old @floor.controller
     every sample in @history {
       if sample.minute > old @floor.minute {
-        sample.ignored == terms.ignored and identical(sample.excluded, terms.excluded)
+        sample.ignored == terms.ignored
+          and sample.lowest == terms.lowest
+          and identical(sample.excluded, terms.excluded)
       }
     }
   }
   claim every method except [set_ignored] {
     @floor.controller.ignored == old @floor.controller.ignored
+  }
+  claim every method except [set_lowest] {
+    @floor.controller.lowest == old @floor.controller.lowest
   }
   claim every method except [set_excluded] {
     identical(@floor.controller.excluded, old @floor.controller.excluded)
@@ -69,10 +79,12 @@ pub type Session {
   claim @twin.minute == @floor.minute
   claim every method except [run, advance] { identical(@twin, old @twin) }
   claim @twin.controller.ignored == 1 and @twin.controller.excluded.is_empty()
+  claim @twin.controller.lowest == 60
   claim @twin.trial is none and @twin.rooms.all(room => room.fault is none)
 
 pub fn Session.new() -> Session {
   claim result.floor.minute == 0 and result.floor.trial is none
+  claim result.floor.controller.lowest == 60
   claim every place: Place { result.floor.room(place).fault is none }
 
   start = Floor()
@@ -155,6 +167,7 @@ fn Session.advance(edit self) {
     excluded: @floor.controller.excluded,
     counted,
     ignored,
+    lowest: @floor.controller.lowest,
   })
 
   if @history.size > history_minutes + 1 { _ = @history.remove(0) }
@@ -216,6 +229,12 @@ pub fn Session.set_ignored(edit self, ignored: Ignored) {
   claim @floor.controller.ignored == ignored
 
   @floor.set_ignored(ignored)
+}
+
+pub fn Session.set_lowest(edit self, lowest: Lowest) {
+  claim @floor.controller.lowest == lowest
+
+  @floor.set_lowest(lowest)
 }
 
 pub fn Session.set_excluded(edit self, place: Place, is_excluded: Bool) {

@@ -6,6 +6,7 @@ type Step =
   | wait(Minutes)
   | damage(Place, Fault?)
   | ignore(Ignored)
+  | set_lowest(Lowest)
   | exclude(Place, Bool)
   | move(Movement, Place)
   | start_repair(Place)
@@ -21,6 +22,7 @@ fn play(edit session: Session, step: Step) {
     :finish_repair(place, kind) => _ = session.finish_repair(place, kind)
     :drop_trial => session.drop_trial()
     :ignore(count) => session.set_ignored(count)
+    :set_lowest(lowest) => session.set_lowest(lowest)
     :exclude(place, is_excluded) => session.set_excluded(place, is_excluded)
   }
 }
@@ -87,7 +89,12 @@ test "after any step, each room and leak gets what its pressure pushes" (steps: 
 }
 
 // The controller as the page's guide tells it, which calls none of the controller's code.
-data Model { pressure: Int = 220, ignored: Int = 1, excluded: [Bool; 12] = [false; 12] }
+data Model {
+  pressure: Int = 220,
+  ignored: Int = 1,
+  lowest: Int = 60,
+  excluded: [Bool; 12] = [false; 12],
+}
 
 // Returns the number of requests that it counted.
 fn Model.vote(edit self, floor: Floor) -> Int {
@@ -97,17 +104,24 @@ fn Model.vote(edit self, floor: Floor) -> Int {
     count += [50, 70, 95].count(percent => floor.air.flow.rooms[i] * 100 < room.wanted() * percent)
   }
 
-  change = if count > @ignored { min(5 * (count - @ignored), 15) } else { -4 }
-  @pressure = (@pressure + change).clamp(60, 400)
+  if count > @ignored {
+    @pressure = min(@pressure + min(5 * (count - @ignored), 15), 400)
+  } else {
+    for _ in 0..4 {
+      if @pressure - 1 >= @lowest { @pressure -= 1 }
+    }
+  }
+
   count
 }
 
 test "the pressure in the ducts follows a plain model of the vote" (steps: List<Step>) {
   var session = Session(), model = Model {}
 
-  // Half of the rooms start out faulty, so that most exclusions change the count.
-  for i in 0..6 { session.set_fault(Place.all[2 * i], :stuck(25 + 5 * i)) }
+  // With half of the rooms faulty, most exclusions change the count. With none, most votes trim.
+  for i in 0..each(6, 0) { session.set_fault(Place.all[2 * i], :stuck(25 + 5 * i)) }
   for step in steps {
+    if step is :set_lowest(lowest) { model.lowest = lowest }
     if step is :ignore(count) { model.ignored = count }
     if step is :exclude(place, is_excluded) { model.excluded[Int(place)] = is_excluded }
     if step is not :wait(_) { play(edit session, step) }
