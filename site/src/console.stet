@@ -1,7 +1,7 @@
 // The page's state, and everything that the trainee can do to it.
 import browser
 import router
-import ./rules/controller { Ignored }
+import ./rules/controller { Ignored, Lowest }
 import ./rules/costs
 import ./rules/faults { Fault, Kind }
 import ./rules/job_codes
@@ -79,6 +79,8 @@ pub fn set_ignored(count: Ignored) {
     @ordinary.set_ignored(count)
   }
 }
+
+pub fn set_lowest(lowest: Lowest) { @ordinary.set_lowest(lowest) }
 
 pub fn toggle_excluded(place: Place) {
   is_excluded = not @floor.is_excluded(place)

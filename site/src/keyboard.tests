@@ -70,6 +70,19 @@ test "a wrong call's button keeps the focus, and counts once" {
   expect shown(tab, ".debrief dd")[1] == "1"
 }
 
+test "the keys move the lowest pressure, which keeps the focus and lets the shortcuts through" {
+  tab = open_paused()
+  tab.focus("Lowest pressure")
+  for (key, lowest) in [("left", 60), ("right", 70), ("end", 300), ("right", 300), ("left", 290)] {
+    tab.press(key)
+    expect shown(tab, ".lowest") == ["{lowest} Pa"]
+  }
+
+  for key in ["x", "h"] { tab.press(key) }
+  expect shown(tab, ".clock, .fan .reading") == ["Day 1 12:00", "290 Pa"]
+  expect tab.is_focused("Lowest pressure")
+}
+
 test "a call's repair button keeps the focus, during its work and after it" {
   tab = open_job(job_a())
   tab.press_in("Free the damper", "enter")

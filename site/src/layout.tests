@@ -1,5 +1,5 @@
-// Nothing in the suspects' table, the room's panel or a service call is cut off, from 320 pixels
-// up.
+// Nothing in the suspects' table, the room's panel, the vote or a service call is cut off, from 320
+// pixels up.
 import test_tabs { BrowserTab, css }
 import ./helpers { open_job, open_paused, shown, tile }
 import ./rules/jobs { job_b }
@@ -103,6 +103,32 @@ test "the room's controls fit at every width, with long prices or a wrong call" 
   }
 
   expect widths_that_fail(tab, () => controls_fit(tab)) == []
+}
+
+fn vote_fits(tab: BrowserTab) -> Bool {
+  fits(tab, ".vote", "p, label, input, .name")
+    and tab.bounding_box("Lowest pressure").width >= 170.0
+}
+
+test "the vote's sliders fit at every width, with room for each step" {
+  set_time_limit(180s)
+  tab = open_paused()
+  for button in ["Start over", "Pause"] { tab.click(button) }
+  tab.type("Lowest pressure", "300")
+  tab.click("Skip an hour")
+  expect widths_that_fail(tab, () => vote_fits(tab) and not tab.overflows_horizontally(css("html")))
+    == []
+}
+
+test "the lowest pressure's slider stays in its place as it's moved" {
+  tab = open_paused()
+  tab.resize(each(320, 1440), 2400)
+  for button in ["Start over", "Pause"] { tab.click(button) }
+  place = tab.bounding_box("Lowest pressure")
+  for lowest in ["100", "220", "300"] {
+    tab.type("Lowest pressure", lowest)
+    expect tab.bounding_box("Lowest pressure") == place
+  }
 }
 
 test "a small phone keeps the ways to begin again on one row" {

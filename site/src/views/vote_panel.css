@@ -6,5 +6,11 @@
 .threshold { height: 32px; margin: 0 3px; border-left: 2px dashed var(--faint) }
 .outcome { color: var(--air); font-weight: 600 }
 .outcome.raising { color: var(--warm) }
-label { display: flex; align-items: center; gap: 16px; white-space: nowrap }
-input { flex: 1 }
+
+/* On a phone a slider goes under its name, so that a finger can pick out one step. */
+label { display: flex; flex-wrap: wrap; align-items: center; gap: 0 16px; white-space: nowrap }
+input { flex: 1 1 170px }
+
+/* The names are of one width, so the sliders line up, and neither shifts as the value grows. */
+.name { display: flex; flex: 0 0 11.5em; justify-content: space-between }
+.lowest { color: var(--air) }

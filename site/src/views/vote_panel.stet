@@ -1,12 +1,15 @@
-// The vote that the controller is about to hold, and its one setting.
+// The vote that the controller is about to hold, and its two settings.
 import ../console
-import ../rules/controller { most_ignored }
+import ../rules/controller { Controller, least_pressure, most_ignored, most_lowest }
 
-fn outcome(count: Int, ignored: Int, change: Int) -> Text {
+fn outcome(settings: Controller, count: Int) -> Text {
+  change = settings.pressure_after(count) - settings.pressure
   if change > 0 { return "The pressure will rise by {change} Pa." }
   if change < 0 { return "The pressure will fall by {-change} Pa." }
-  if count > ignored {
+  if count > settings.ignored {
     "The fan is at its highest pressure."
+  } else if settings.pressure < settings.lowest {
+    "The fan is below its lowest pressure."
   } else {
     "The fan is at its lowest pressure."
   }
@@ -26,11 +29,9 @@ pub view VotePanel() {
       <span class="threshold"></span>
       for extra in 0..max(@count - @settings.ignored, 0) { <span class="token heard"></span> }
     </div>
-    <p class="outcome" class.raising={@count > @settings.ignored}>
-      {outcome(@count, @settings.ignored, @settings.pressure_after(@count) - @settings.pressure)}
-    </p>
+    <p class="outcome" class.raising={@count > @settings.ignored}>{outcome(@settings, @count)}</p>
     <label>
-      "Requests to ignore"
+      <span class="name">"Requests to ignore"</span>
       <input
         type="range"
         min="0"
@@ -39,5 +40,24 @@ pub view VotePanel() {
         on.input={console.set_ignored(value)}
       />
     </label>
+    <LowestPressure/>
   </section>
+}
+
+view LowestPressure() {
+  live lowest = console.floor.controller.lowest
+
+  <label>
+    <span class="name">"Lowest pressure " <strong class="lowest">"{@lowest} Pa"</strong></span>
+    <input
+      type="range"
+      aria-label="Lowest pressure"
+      aria-valuetext="{@lowest} Pa"
+      min={least_pressure}
+      max={most_lowest}
+      step="10"
+      value={@lowest}
+      on.input={console.set_lowest(value)}
+    />
+  </label>
 }

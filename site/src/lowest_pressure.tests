@@ -1,0 +1,122 @@
+// Turning the fan's lowest pressure up and down, and what the page then shows.
+import test_tabs { BrowserTab, css, open_tab, wait }
+import ./helpers { let_run, open_paused, shown, tile }
+
+with test_tabs
+
+const slider = "Lowest pressure"
+
+// The slider's own value, and the one that's shown beside it.
+fn setting(tab: BrowserTab) -> List<Text> { [tab.value(slider)] + shown(tab, ".lowest") }
+
+fn clock_and_fan(tab: BrowserTab) -> List<Text> { shown(tab, ".clock, .fan .reading") }
+
+fn vote(tab: BrowserTab) -> Text { shown(tab, ".vote .outcome").join("") }
+
+fn headline(tab: BrowserTab) -> Text { shown(tab, ".headline h2").join("") }
+
+fn wasted(tab: BrowserTab) -> Text { shown(tab, ".figures dd")[2] }
+
+fn run_for(tab: BrowserTab, minutes: Int) {
+  tab.click("Run")
+  let_run(tab, minutes)
+}
+
+// A sound floor, paused at 8:00.
+fn new_day(lowest: Int) -> BrowserTab {
+  tab = open_tab("/")
+  for button in ["Start over", "Pause"] { tab.click(button) }
+  tab.type(slider, "{lowest}")
+  tab
+}
+
+test "the slider begins at 60 Pa, and goes up to 300 in tens" {
+  tab = open_paused()
+  expect setting(tab) == ["60", "60 Pa"]
+  expect ["min", "max", "step"].map(name => tab.attribute(slider, name) else "")
+    == ["60", "300", "10"]
+  tab.type(slider, "300")
+  expect setting(tab) == ["300", "300 Pa"] and tab.attribute(slider, "aria-valuetext") == "300 Pa"
+}
+
+test "the setting changes a vote's price at once, but not the pressure" {
+  tab = open_paused()
+  cost = ".suspects tbody tr:first-child strong"
+  expect shown(tab, cost) == ["1,015 Wh"]
+  tab.type(slider, "250")
+  expect clock_and_fan(tab) == ["Day 1 11:00", "400 Pa"]
+  expect headline(tab) == "Boardroom is driving the fan" and shown(tab, cost) == ["681 Wh"]
+}
+
+test "trimming stops on the setting, and goes on once that's turned down" {
+  set_time_limit(120s)
+  tab = open_paused()
+  tab.type(slider, "250")
+  tab.click("Exclude from the vote")
+  run_for(tab, 37)
+  expect clock_and_fan(tab) == ["Day 1 11:37", "252 Pa"]
+  expect vote(tab) == "The pressure will fall by 2 Pa."
+  expect headline(tab) == "The fan is easing down"
+  run_for(tab, 1)
+  expect clock_and_fan(tab) == ["Day 1 11:38", "250 Pa"]
+  expect vote(tab) == "The fan is at its lowest pressure."
+  run_for(tab, 22)
+  expect clock_and_fan(tab) == ["Day 1 12:00", "250 Pa"] and wasted(tab) == "1,017 Wh"
+
+  tab.type(slider, "200")
+  expect headline(tab) == "The fan is easing down"
+  run_for(tab, 1)
+  expect clock_and_fan(tab) == ["Day 1 12:01", "246 Pa"]
+  run_for(tab, 59)
+  expect clock_and_fan(tab) == ["Day 1 13:00", "200 Pa"]
+}
+
+test "a high setting wastes energy on a sound floor, and a faulty room can still drive the fan" {
+  tab = new_day(200)
+  tab.click("Skip an hour")
+  expect clock_and_fan(tab) == ["Day 1 9:00", "200 Pa"]
+  expect shown(tab, ".figures dd")[..3] == ["675 W", "sound floor 503 W", "127 Wh"]
+  tab.click(tile(:boardroom))
+  tab.click("Stick the damper")
+  tab.type("Stuck opening", "25")
+  tab.click("Skip an hour")
+  expect clock_and_fan(tab) == ["Day 1 10:00", "400 Pa"]
+  expect headline(tab) == "Boardroom is driving the fan"
+}
+
+test "a lower setting wastes little, and one that the fan never reaches wastes nothing" {
+  (lowest, pressure, waste) = each((160, "160 Pa", "46 Wh"), (100, "133 Pa", "0 Wh"))
+  tab = new_day(lowest)
+  tab.click("Skip an hour")
+  expect clock_and_fan(tab) == ["Day 1 9:00", pressure] and wasted(tab) == waste
+  expect headline(tab) == "Every room is comfortable"
+}
+
+test "a setting above the pressure holds it where it is, and doesn't raise it" {
+  tab = new_day(300)
+  expect clock_and_fan(tab) == ["Day 1 8:00", "220 Pa"]
+  tab.click("Skip an hour")
+  expect clock_and_fan(tab) == ["Day 1 9:00", "220 Pa"]
+  expect vote(tab) == "The fan is below its lowest pressure."
+  tab.type(slider, "220")
+  expect vote(tab) == "The fan is at its lowest pressure."
+}
+
+test "the slider moves while the clock runs, during a test and during a mystery" {
+  tab = open_tab("/")
+  if each(false, true) { tab.click("Mystery fault") }
+  tab.click(css("[data-movement=sweep]"))
+  wait(1.1s)
+  tab.type(slider, "180")
+  wait(1s)
+  expect setting(tab) == ["180", "180 Pa"] and shown(tab, ".progress")[0].ends_with("6 min left.")
+}
+
+test "starting over, a mystery or a job puts the setting back to 60 Pa" {
+  tab = open_paused()
+  tab.type(slider, "250")
+  start = each("Start over", "Mystery fault", "Service call")
+  tab.click(start)
+  if start == "Service call" { tab.click("Draw a job") }
+  expect setting(tab) == ["60", "60 Pa"]
+}
