@@ -116,8 +116,10 @@ test "the vote's sliders fit at every width, with room for each step" {
   for button in ["Start over", "Pause"] { tab.click(button) }
   tab.type("Lowest pressure", "300")
   tab.click("Skip an hour")
-  expect widths_that_fail(tab, () => vote_fits(tab) and not tab.overflows_horizontally(css("html")))
-    == []
+  expect shown(tab, ".headline h2") == ["The lowest pressure is holding the fan up"]
+  expect widths_that_fail(tab, () => {
+    vote_fits(tab) and not tab.overflows_horizontally(css("html, .headline h2"))
+  }) == []
 }
 
 test "the lowest pressure's slider stays in its place as it's moved" {

@@ -5,6 +5,8 @@ import ./helpers { let_run, open_paused, shown, tile }
 with test_tabs
 
 const slider = "Lowest pressure"
+const held_up = "The lowest pressure is holding the fan up"
+const advice = "Turn the lowest pressure down, so that the controller can go on trimming."
 
 // The slider's own value, and the one that's shown beside it.
 fn setting(tab: BrowserTab) -> List<Text> { [tab.value(slider)] + shown(tab, ".lowest") }
@@ -60,6 +62,7 @@ test "trimming stops on the setting, and goes on once that's turned down" {
   run_for(tab, 1)
   expect clock_and_fan(tab) == ["Day 1 11:38", "250 Pa"]
   expect vote(tab) == "The fan is at its lowest pressure."
+  expect shown(tab, ".headline > *") == [held_up, advice]
   run_for(tab, 22)
   expect clock_and_fan(tab) == ["Day 1 12:00", "250 Pa"] and wasted(tab) == "1,017 Wh"
 
@@ -76,6 +79,7 @@ test "a high setting wastes energy on a sound floor, and a faulty room can still
   tab.click("Skip an hour")
   expect clock_and_fan(tab) == ["Day 1 9:00", "200 Pa"]
   expect shown(tab, ".figures dd")[..3] == ["675 W", "sound floor 503 W", "127 Wh"]
+  expect headline(tab) == held_up
   tab.click(tile(:boardroom))
   tab.click("Stick the damper")
   tab.type("Stuck opening", "25")
@@ -97,7 +101,7 @@ test "a setting above the pressure holds it where it is, and doesn't raise it" {
   expect clock_and_fan(tab) == ["Day 1 8:00", "220 Pa"]
   tab.click("Skip an hour")
   expect clock_and_fan(tab) == ["Day 1 9:00", "220 Pa"]
-  expect vote(tab) == "The fan is below its lowest pressure."
+  expect vote(tab) == "The fan is below its lowest pressure." and headline(tab) == held_up
   tab.type(slider, "220")
   expect vote(tab) == "The fan is at its lowest pressure."
 }
@@ -110,6 +114,16 @@ test "the slider moves while the clock runs, during a test and during a mystery"
   tab.type(slider, "180")
   wait(1s)
   expect setting(tab) == ["180", "180 Pa"] and shown(tab, ".progress")[0].ends_with("6 min left.")
+}
+
+test "in a mystery the advice to turn the setting down follows the usual instructions" {
+  tab = open_paused()
+  for button in ["Mystery fault", "Pause"] { tab.click(button) }
+  [instructions] = shown(tab, ".headline p") else panic("the headline should have one paragraph")
+  tab.type(slider, "300")
+  tab.type("Requests to ignore", "8")
+  tab.click("Skip an hour")
+  expect shown(tab, ".headline > *") == [held_up, "{instructions} {advice}"]
 }
 
 test "starting over, a mystery or a job puts the setting back to 60 Pa" {

@@ -84,7 +84,12 @@ pub fn listed(session: Session) -> List<Ranked> {
   rows
 }
 
-pub type Situation = driven_by(List<Place>) | easing | uncomfortable(List<Place>) | settled
+pub type Situation =
+  | driven_by(List<Place>)
+  | easing
+  | held_up
+  | uncomfortable(List<Place>)
+  | settled
 
 // The controller hunts up and down by itself, so a smaller gap from the twin means nothing.
 const telling_gap = 40
@@ -109,18 +114,27 @@ pub fn situation(session: Session) -> Situation {
       :settled => is_comfortable
       :uncomfortable(places) => places.has(place) != is_comfortable
       :driven_by(places) => not (places.has(place) and session.floor.is_excluded(place))
-      :easing => session.floor.controller.pressure > session.twin.controller.pressure
+      :easing | :held_up => session.floor.controller.pressure > session.twin.controller.pressure
     }
   }
 
   // The headline agrees with this minute's vote. If that's won, its winners are the ones named.
   spec is_won = session.floor.counted_requests() > session.floor.controller.ignored
-  claim not (is_won and result is :easing)
+  claim not (is_won and result is :easing | :held_up)
   claim every place: Place {
     if is_won and result is :driven_by(places) {
       places.has(place)
         == (session.floor.requests_from(place) > 0 and not session.floor.is_excluded(place))
     }
+  }
+
+  // The fan is said to be easing only if it's about to fall. The lowest pressure is blamed only if
+  // it has been turned up, and is what keeps the fan from falling.
+  spec settings = session.floor.controller
+  spec next = settings.pressure_after(session.floor.counted_requests())
+  claim if result is :easing { next < settings.pressure }
+  claim if result is :held_up {
+    next == settings.pressure and settings.pressure <= settings.lowest and settings.lowest > 60
   }
 
   // A room is named only for requests that it has made since it was last repaired.
@@ -133,7 +147,8 @@ pub fn situation(session: Session) -> Situation {
   floor = session.floor
   if floor.controller.pressure >= session.twin.controller.pressure + telling_gap {
     rooms = drivers(session)
-    return if rooms.is_empty() { :easing } else { :driven_by(rooms) }
+    if not rooms.is_empty() { return :driven_by(rooms) }
+    return if floor.controller.can_trim() { :easing } else { :held_up }
   }
 
   suffering = Place.all.filter(place => floor.room(place).comfort() != :comfortable)

@@ -1,4 +1,4 @@
-import ./controller { Ballot }
+import ./controller { Ballot, Lowest }
 import ./faults { Fault, Kind }
 
 fn votes(count: Size, ballots: List<Ballot>) -> List<Sample> {
@@ -42,6 +42,37 @@ test "excluding the driver eases the fan, and leaves the room uncomfortable" {
   expect rank(session.history)[0] == Suspect { place: :studio, asked: 90, opening: 100 }
 }
 
+test "the lowest pressure is blamed once the fan is on it or below it, 40 Pa over a sound floor" {
+  var session = Session()
+  session.set_lowest(200)
+  session.run(60)
+  expect session.floor.controller.pressure == 200 and session.twin.controller.pressure == 133
+  for (lowest, expected) in [(190, Situation.easing), (200, :held_up), (210, :held_up)] {
+    session.set_lowest(lowest)
+    expect situation(session) == expected
+  }
+
+  for (lowest, expected) in [(173, Situation.held_up), (172, :settled)] {
+    session = Session()
+    session.set_lowest(lowest)
+    session.run(60)
+    expect situation(session) == expected
+  }
+}
+
+test "a room that wins the vote is named, even while the fan rests on its lowest pressure" {
+  var session = Session()
+  session.set_lowest(200)
+  session.run(60)
+  session.set_fault(:boardroom, :stuck(25))
+  while session.floor.counted_requests() <= 1 {
+    expect situation(session) == :held_up
+    session.run(1)
+  }
+
+  expect session.floor.controller.pressure == 200 and situation(session) == :driven_by([:boardroom])
+}
+
 test "a suspect's damper is its average over the last thirty minutes" {
   var history = votes(40, [])
   for minute in 0..20 { history[minute].commands[Int(Place.studio)] = 30 }
@@ -69,6 +100,7 @@ type Step =
   | finish_repair(Troubled, Kind)
   | damage(Troubled, Fault)
   | ignore(Few)
+  | set_lowest(Lowest)
   | exclude(Troubled, Bool)
 
 fn requests_now(session: Session) -> List<Int> {
@@ -107,12 +139,13 @@ test "the headline goes by a diary from which each repair erases its room" (step
       }
       :damage(i, fault) => session.set_fault(troubled[i], fault)
       :ignore(count) => session.set_ignored(count)
+      :set_lowest(lowest) => session.set_lowest(lowest)
       :exclude(i, is_excluded) => session.set_excluded(troubled[i], is_excluded)
     }
 
     match situation(session) {
       :driven_by(places) => expect places == blamed(session, diary)
-      :easing => expect blamed(session, diary).is_empty()
+      :easing | :held_up => expect blamed(session, diary).is_empty()
       else => expect session.floor.controller.pressure < session.twin.controller.pressure + 40
     }
   }

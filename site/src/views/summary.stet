@@ -8,6 +8,7 @@ fn headline(situation: Situation) -> Text {
   match situation {
     :driven_by(places) => "{words.subject(places)} driving the fan"
     :easing => "The fan is easing down"
+    :held_up => "The lowest pressure is holding the fan up"
     :uncomfortable(places) => "{words.subject(places)} uncomfortable"
     :settled => "Every room is comfortable"
   }
@@ -18,6 +19,7 @@ fn advice(situation: Situation) -> Str {
     :driven_by(_) => "The whole floor pays for those requests. Test a damper to see why, or exclude the room from the vote."
     :easing =>
       "Too few requests are being counted, so the controller trims the pressure each minute."
+    :held_up => "Turn the lowest pressure down, so that the controller can go on trimming."
     :uncomfortable(places) if places.any(place => console.floor.is_excluded(place)) =>
       "Taking a room's vote away saves fan energy, but it doesn't repair the room."
     :uncomfortable(_) => "The pressure isn't unusually high, so the fan alone wouldn't tell you."
@@ -30,6 +32,7 @@ fn advice(situation: Situation) -> Str {
 table tone(situation: Situation) -> Literal {
   :driven_by(_)     => "alarming"
   :easing           => "easing"
+  :held_up          => "worrying"
   :uncomfortable(_) => "worrying"
   :settled          => "calm"
 }
@@ -43,7 +46,10 @@ pub view Headline() {
     if console.mystery is none {
       <p>{advice(@situation)}</p>
     } else {
-      <p>"One room has a hidden fault. Choose a suspect, test its damper, and name the cause."</p>
+      <p>
+        "One room has a hidden fault. Choose a suspect, test its damper, and name the cause."
+        if @situation == :held_up { " {advice(@situation)}" }
+      </p>
     }
   </hgroup>
 }
