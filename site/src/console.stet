@@ -80,7 +80,9 @@ pub fn set_ignored(count: Ignored) {
   }
 }
 
-pub fn set_lowest(lowest: Lowest) { @ordinary.set_lowest(lowest) }
+pub fn set_lowest(lowest: Lowest) {
+  if @service_call is none { @ordinary.set_lowest(lowest) }
+}
 
 pub fn toggle_excluded(place: Place) {
   is_excluded = not @floor.is_excluded(place)

@@ -83,6 +83,24 @@ test "the keys move the lowest pressure, which keeps the focus and lets the shor
   expect tab.is_focused("Lowest pressure")
 }
 
+test "in a call the lowest pressure keeps the focus, and no key or pointer moves it" {
+  slider = "Lowest pressure"
+  tab = open_job(job_a())
+  tab.focus(slider)
+  for key in ["right", "up", "end"] {
+    tab.press(key)
+    expect tab.is_focused(slider) and is_unavailable(tab, slider)
+    expect tab.value(slider) == "60" and shown(tab, ".lowest") == ["60 Pa"]
+  }
+
+  tab.point_at(slider, 8.0, 8.0)
+  tab.pointer_down()
+  tab.point_at(slider, tab.bounding_box(slider).width / 2.0, 8.0)
+  expect tab.value(slider) == "60"
+  tab.pointer_up()
+  expect tab.value(slider) == "60" and shown(tab, ".lowest") == ["60 Pa"]
+}
+
 test "a call's repair button keeps the focus, during its work and after it" {
   tab = open_job(job_a())
   tab.press_in("Free the damper", "enter")

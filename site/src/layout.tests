@@ -152,6 +152,7 @@ test "a call's controls fit at every width, during a repair and after it" {
     fits(tab, ".room-panel", "button, input, label, dl, .news p")
       and fits(tab, ".call-bar", "p, button")
       and table_fits(tab)
+      and vote_fits(tab)
       and not tab.overflows_horizontally(css("html"))
   }) == []
 }

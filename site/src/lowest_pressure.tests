@@ -1,6 +1,6 @@
 // Turning the fan's lowest pressure up and down, and what the page then shows.
 import test_tabs { BrowserTab, css, open_tab, wait }
-import ./helpers { let_run, open_paused, shown, tile }
+import ./helpers { let_run, open_paused, repair, shown, tile }
 
 with test_tabs
 
@@ -133,4 +133,28 @@ test "starting over, a mystery or a job puts the setting back to 60 Pa" {
   tab.click(start)
   if start == "Service call" { tab.click("Draw a job") }
   expect setting(tab) == ["60", "60 Pa"]
+}
+
+test "a job doesn't carry the setting, which works again once the report has closed" {
+  set_time_limit(120s)
+  setter = open_paused()
+  setter.type(slider, "250")
+  for button in ["Service call", "Set this floor as a job"] { setter.click(button) }
+  expect setter.has_text(css("#job-note"), "A job doesn't carry the lowest pressure")
+  link = "/?job=212941adcce8e08d10759fd7"
+  expect setter.value("The job's link").ends_with(link)
+
+  tab = open_tab(link)
+  expect setting(tab) == ["60", "60 Pa"] and tab.is_disabled(slider)
+  repair(tab, :boardroom, "Free the damper")
+  for button in ["Skip an hour", "Sign off"] { tab.click(button) }
+  expect shown(tab, ".clock, .report h2") == ["Day 1 12:00", "Passed"]
+  expect shown(tab, ".report li").has("405 Wh wasted since 10:30.")
+
+  tab.click("Back to the floor")
+  expect setting(tab) == ["60", "60 Pa"] and tab.is_enabled(slider)
+  tab.type("Requests to ignore", "8")
+  expect vote(tab) == "The pressure will fall by 4 Pa."
+  tab.type(slider, "250")
+  expect setting(tab) == ["250", "250 Pa"] and vote(tab) == "The fan is below its lowest pressure."
 }

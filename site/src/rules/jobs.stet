@@ -30,7 +30,8 @@ pub fn Job.draw(seed: Int) -> Job {
   Job { faults, excluded: Set.of([Place.all[rng.below(Place.all.size)]]) }
 }
 
-// The floor's present faults and settings, unless it has too many faults.
+// The floor's present faults and settings, but for its lowest pressure, unless it has too many
+// faults.
 pub fn Job.of_floor(floor: Floor) -> Job? {
   claim (result is none) == (floor.rooms.count(room => room.fault is not none) > 3)
   claim if result is some(job) {
@@ -57,7 +58,7 @@ pub fn Job.of_floor(floor: Floor) -> Job? {
 // The day as the trainee finds it.
 pub fn Job.session(self) -> Session {
   claim result.floor.minute == arrival_minute and result.floor.trial is none
-  claim result.floor.controller.ignored == @ignored
+  claim result.floor.controller.ignored == @ignored and result.floor.controller.lowest == 60
   claim every place: Place {
     result.floor.room(place).fault == @faults.get(place)
       and result.floor.is_excluded(place) == @excluded.has(place)

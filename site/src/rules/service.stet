@@ -33,6 +33,8 @@ pub type ServiceCall {
   // The call never runs past 14:30, and leaves no work under way when it ends.
   claim 150 <= @session.floor.minute <= 390 and (@session.floor.minute < 390 or @is_over)
   claim if @is_over { @session.floor.trial is none }
+  // The lowest pressure stays at 60 Pa throughout.
+  claim @session.floor.controller.lowest == 60
   // A repair holds its own room's damper for its 30 minutes, and so no test runs meanwhile.
   claim match @repair {
     some(repair) => @session.floor.trial is some(trial)

@@ -2,6 +2,7 @@
 import icons { Icon }
 import widgets/dialog
 import ../console
+import ../rules/controller { least_pressure }
 import ../rules/jobs { Job, most_faults }
 
 pub view JobDialog(on.close) {
@@ -50,6 +51,7 @@ view SetJob() {
         "This is unavailable, since the floor has more than {most_faults} faults."
       } else {
         "Gives a link to this floor's faults and settings. Everyone who opens it gets the same job."
+        " A job doesn't carry the lowest pressure, which is {least_pressure} Pa in every call."
       }
     </p>
     if @link is some(link) { <JobLink link={link}/> }

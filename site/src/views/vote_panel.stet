@@ -44,8 +44,10 @@ pub view VotePanel() {
   </section>
 }
 
+// A slider that's `disabled` couldn't have the focus. `set_lowest` ignores a move during a call.
 view LowestPressure() {
   live lowest = console.floor.controller.lowest
+  live is_unavailable = console.service_call is not none
 
   <label>
     <span class="name">"Lowest pressure " <strong class="lowest">"{@lowest} Pa"</strong></span>
@@ -53,6 +55,7 @@ view LowestPressure() {
       type="range"
       aria-label="Lowest pressure"
       aria-valuetext="{@lowest} Pa"
+      aria-disabled={@is_unavailable}
       min={least_pressure}
       max={most_lowest}
       step="10"
@@ -60,4 +63,5 @@ view LowestPressure() {
       on.input={console.set_lowest(value)}
     />
   </label>
+  if @is_unavailable { <p class="hint">"The lowest pressure can't be changed during a call."</p> }
 }
