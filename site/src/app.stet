@@ -20,12 +20,17 @@ view Page() {
   var shows_help = false
   var shows_jobs = false
 
+  fn show_help() {
+    console.pause_call()
+    @shows_help = true
+  }
+
   fn run(shortcut: Shortcut) {
     match shortcut {
       :pause => console.toggle_running()
       :skip_hour => console.skip_hour()
       :exclude => console.toggle_excluded(console.selected)
-      :help => @shows_help = true
+      :help => show_help()
     }
   }
 
@@ -34,7 +39,7 @@ view Page() {
     class.paused={not console.is_running}
     on.keydown={if @listener.press(event, commands) is some(shortcut) { run(shortcut) }}
   >
-    <TopBar on.help={@shows_help = true} on.service_call={@shows_jobs = true}/>
+    <TopBar on.help={show_help()} on.service_call={@shows_jobs = true}/>
     if console.service_call is some(call) { <CallBar call={call}/> }
     if console.is_link_damaged {
       <p class="alert warning" role="alert">

@@ -1,6 +1,6 @@
 import test_tabs { BrowserTab, css, open_tab, wait }
 import ./helpers { open_job, open_paused, shown, tile }
-import ./rules/jobs { job_b }
+import ./rules/jobs { job_a, job_b }
 import ./rules/places { Place }
 
 with test_tabs
@@ -49,6 +49,39 @@ test "the guide explains service calls, with the deadline and the six conditions
   tab.click("How it works")
   expect shown(tab, "dialog h2") == ["Trim and respond", "Service calls"]
   expect tab.is_visible("Sign off by 14:30.") and tab.count(css("dialog ol li")) == 6
+}
+
+fn read_guide(tab: BrowserTab, time: Duration) {
+  if each(false, true) { tab.press("?") } else { tab.click("How it works") }
+  wait(time)
+  tab.click("Got it")
+}
+
+test "opening the guide during a call pauses the clock, until the trainee starts it again" {
+  tab = open_job(job_a())
+  tab.click(css("[data-movement=sweep]"))
+  read_guide(tab, 1m)
+  wait(5s)
+  expect shown(tab, ".clock, .progress") == ["Day 1 10:30", "Testing Reception: 10 min left."]
+  tab.click("Run")
+  wait(1.1s)
+  expect shown(tab, ".clock, .progress") == ["Day 1 10:32", "Testing Reception: 8 min left."]
+}
+
+test "the guide doesn't start a call's clock that was paused" {
+  tab = open_job(job_a())
+  read_guide(tab, 2s)
+  wait(2s)
+  expect shown(tab, ".clock") == ["Day 1 10:30"] and tab.is_visible("Run")
+}
+
+test "outside a call the clock runs behind the guide, in a mystery too" {
+  tab = open_tab("/")
+  is_mystery = each(false, true)
+  if is_mystery { tab.click("Mystery fault") }
+  read_guide(tab, 2.1s)
+  expect shown(tab, ".clock") == [if is_mystery { "Day 1 10:34" } else { "Day 1 11:04" }]
+  expect tab.is_visible("Pause")
 }
 
 fn numbers_in(text: Str) -> List<Int> {

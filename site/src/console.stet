@@ -64,6 +64,11 @@ fn pass_time(minutes: Size) {
 
 pub fn toggle_running() { @is_running = not @is_running }
 
+// Reading the guide mustn't use up a call's time. Outside a call there's no deadline to miss.
+pub fn pause_call() {
+  if @service_call is not none { @is_running = false }
+}
+
 pub fn set_speed(chosen: Speed) { @speed = chosen }
 
 pub fn skip_hour() { pass_time(60) }

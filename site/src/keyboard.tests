@@ -130,7 +130,7 @@ test "a report that opens over another dialog gives the focus back to it" {
   tab = open_job(job_a())
   for key in ["h", "h", "h", "p"] { tab.press(key) }
   tab.click("Fast")
-  tab.click(each("How it works", "Service call"))
+  tab.click("Service call")
   wait(7s)
   expect tab.is_focused(css(".report h2"))
   tab.press("escape")
