@@ -51,6 +51,13 @@ test "the guide explains service calls, with the deadline and the six conditions
   expect tab.is_visible("Sign off by 14:30.") and tab.count(css("dialog ol li")) == 6
 }
 
+test "the guide mentions the lowest pressure, and that it pauses a call" {
+  tab = open_paused()
+  tab.click("How it works")
+  expect tab.has_text(css("dialog"), "Trimming ends at the lowest pressure, which begins at 60 Pa.")
+  expect tab.has_text(css("dialog"), "Opening this guide pauses a call's clock")
+}
+
 fn read_guide(tab: BrowserTab, time: Duration) {
   if each(false, true) { tab.press("?") } else { tab.click("How it works") }
   wait(time)

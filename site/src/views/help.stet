@@ -1,7 +1,7 @@
 // How the controller and service calls work, and the keyboard's shortcuts.
 import widgets/dialog
 import widgets/shortcuts { Command }
-import ../rules/controller { most_response, response_per_request, trim }
+import ../rules/controller { least_pressure, most_response, response_per_request, trim }
 import ../rules/jobs { arrival_minute }
 import ../rules/movements { repair_minutes }
 import ../rules/reports { pressure_margin }
@@ -41,6 +41,12 @@ pub view Help(on.close) {
         "back. The waste is measured against a sound copy of the floor, which runs alongside."
       </p>
       <p>
+        <strong>"So can a setting. "</strong>
+        "Trimming ends at the lowest pressure, which begins at {least_pressure} Pa. Turn it up to "
+        "quiet a complaint, and the fan wastes energy with no room to blame. It never raises the "
+        "pressure by itself, and it can't be changed during a call."
+      </p>
+      <p>
         <strong>"You find out why. "</strong>
         "Move a suspect's damper and watch its air. A test can even save energy, since a damper "
         "that's held shut takes less air and sends no requests."
@@ -66,7 +72,8 @@ view ServiceCallGuide() {
   </p>
   <p>
     <strong>"Sign off by {words.time_of_day(deadline_minute)}. "</strong>
-    "The call ends by itself then, and unfinished work is dropped. You pass if all of these hold."
+    "The call ends by itself then, and unfinished work is dropped. Opening this guide pauses a "
+    "call's clock until you start it again. You pass if all of these hold."
   </p>
   <ol>
     <li>"No fault is left."</li>
