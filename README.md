@@ -94,11 +94,21 @@ A call passes just when all six of these hold.
   at the fan are at that same pressure. Each room has one ballot, and asks just when its damper is
   told to open up and its air is short. The count is the requests of the rooms that aren't excluded,
   so excluded rooms alone can never raise the pressure. The controller does raise it when the count
-  is over, and otherwise lowers it, within the fan's limits. Each vote is recorded with the ballots
-  that were cast, the settings that were in force and its true count.
+  is over, up to 400 Pa, and otherwise lowers it if it's above the lowest pressure. Each vote is
+  recorded with the ballots that were cast, the settings that were in force and its true count.
 - *Only tested.* How much air a thermostat wants, and whether a room sends one, two or three
   requests. Generated sessions are also compared with a plain model of the vote.
 - *Not covered.* Starting over, a mystery or a job begins a new session, at its own pressure.
+
+**The controller never trims the pressure to less than the setting.**
+
+- *Proved.* No vote of a session lowers the pressure to less than the lowest that was set for it. A
+  trim is 4 Pa, or stops on the setting. Moving the setting doesn't move the pressure, and nothing
+  else in a session changes the setting. It's 60 Pa in a new day, throughout a call and on the sound
+  floor. The headline says that the fan is easing only if it's about to fall, and blames the setting
+  only if that's over 60 Pa and the fan will stay where it is, on the setting or below it.
+- *Only tested.* The slider, the vote's words, the prices, and that a mystery begins at 60 Pa. That
+  figures at 60 Pa and jobs' codes are as before rests on the earlier tests, whose answers stand.
 
 **A room excluded from the vote still shows its discomfort and keeps its minimum damper opening.**
 
@@ -153,7 +163,8 @@ it's the right one.**
 
 - *Proved.* Each action that takes effect is logged at its own minute, and the report has that log.
   A job opens with just its own faults and settings, and one that's set from a floor has just that
-  floor's. A code is accepted only if it's exactly the one that its job would be given.
+  floor's, but for its lowest pressure. A code is accepted only if it's exactly the one that its job
+  would be given.
 - *Only tested.* The rule itself. A call uses no clock and no random numbers, and generated calls
   give one report whether time passes 1, 5 or 60 minutes at a step. That a code reads back as its
   job, and is refused with any one character changed, missing or added, is tested on generated jobs.
@@ -185,6 +196,9 @@ a number and isn't negative are checked at run time, and it's only tested that n
 - A new session begins at its own pressure, which isn't a rise. "Start over" goes to 220 Pa, even
   from 160 Pa, and a mystery or a job may begin with the fan already driven up. Each resets the clock
   and chart.
+- While the pressure is below the lowest that's set, a vote that doesn't raise it says "The fan is
+  below its lowest pressure.", and the headline treats the fan as resting on the setting. In a
+  mystery, the advice to turn the setting down follows the usual instructions.
 - Between won votes the headline looks back ten minutes, so that it doesn't flicker as the pressure
   hunts. It counts nothing that a room asked before its latest repair, either to decide whether a
   vote was won or to name rooms. Solving a mystery is a repair, and so is a service call's finished
@@ -202,15 +216,16 @@ a number and isn't negative are checked at run time, and it's only tested that n
   and cost can be read without scrolling sideways, and the room's controls stay within their panel's
   padding. A row wraps only where it wouldn't fit. Below 360 pixels the table's letters are smaller,
   and a test's price goes under its title. That's tested at widths from 320 to 1,600, with a call's
-  repairs and deadline too. A job's link, the guide and the report are tested at four widths.
+  repairs and deadline and the vote's sliders too. On a phone each of those sliders goes under its
+  name. A job's link, the guide and the report are tested at four widths.
 - A test's button keeps the focus during and after its test, and so does a wrong call's. Both look
   unavailable and are announced so, and pressing them does nothing. After Repair, or once a debrief
   closes, the focus is on the heading over the room's fault controls, where Enter and Space do
   nothing. A test presses every button with words on it, and checks that something has the focus.
 - A call's repair buttons and Sign off keep the focus in the same way while they're unavailable, and
-  so does "Set this floor as a job". A report can open by itself, so a click outside doesn't close it,
-  and the focus starts on its verdict. Once it closes, the focus is on that same heading in the
-  room's panel, or back in any dialog that the report had opened over.
+  so do "Set this floor as a job" and the "Lowest pressure" slider. A report can open by itself, so a
+  click outside doesn't close it, and the focus starts on its verdict. Once it closes, the focus is
+  on that same heading in the room's panel, or back in any dialog that the report had opened over.
 - A drawn job ignores one request, and its excluded room may be any of the twelve.
 - A call's job is in the page's address until its report closes, so a reload with the report open
   also begins the job again. Outside a call, the clock goes on behind the guide.
