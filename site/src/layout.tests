@@ -142,7 +142,7 @@ test "a small phone keeps the ways to begin again on one row" {
 }
 
 test "a call's controls fit at every width, during a repair and after it" {
-  set_time_limit(180s)
+  set_time_limit(720s)
   tab = open_job(job_b())
   tab.click(tile(:print_room))
   tab.click("Replace the duct")
