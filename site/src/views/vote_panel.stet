@@ -63,5 +63,7 @@ view LowestPressure() {
       on.input={console.set_lowest(value)}
     />
   </label>
-  if @is_unavailable { <p class="hint">"The lowest pressure can't be changed during a call."</p> }
+  if @is_unavailable {
+    <p class="hint">"The lowest pressure can't be changed during a call."</p>
+  }
 }
