@@ -78,37 +78,40 @@ A call passes just when all six of these hold.
 
 ## The rules that it keeps
 
+The proofs cover the simulation, and stop short of the screen. So for every rule here, it's only
+tested that each control makes the right change, and that the page shows the right words and figures.
+A *session* is one run of the floor, until Start over, a mystery or a job begins another.
+
 **Air leaving the fan equals the air reaching rooms plus leaks, within rounding.**
 
 - *Proved.* They balance exactly in milliliters a second, and the three rounded totals agree to
-  within 1 L/s. The air is always what the duct solver gives for the controller's pressure and the
-  dampers and faults as they stand. No room gets more than its fork's pressure pushes through its
-  own duct and damper.
-- *Only tested.* A leak is booked as whatever the ducts leave at a joint, so wrong physics would
-  still balance. That each leak and each room gets just what its pressure pushes is tested against
-  separate formulas, on generated settings and sessions.
+  within 1 L/s. The air is always worked out from the present pressure, dampers and faults. No room
+  gets more than the pressure at its branch can push through its own duct and damper.
+- *Only tested.* That the physics is right. Any air that reaches no room counts as a leak, so wrong
+  physics would still balance. Each leak and each room's air is compared with separate formulas.
 
 **Pressure rises only when the count of requests exceeds the number set to be ignored.**
 
-- *Proved.* This holds for every minute of a session, whatever the trainee does in it, and the ducts
-  at the fan are at that same pressure. Each room has one ballot, and asks just when its damper is
-  told to open up and its air is short. The count is the requests of the rooms that aren't excluded,
-  so excluded rooms alone can never raise the pressure. The controller does raise it when the count
-  is over, up to 400 Pa, and otherwise lowers it if it's above the lowest pressure. Each vote is
-  recorded with the ballots that were cast, the settings that were in force and its true count.
+- *Proved.* This holds for every minute of a session, whatever the trainee does. A room asks just
+  when its damper is told to open 95% or more, and it gets under 95% of the air that it wants. Each
+  room's requests count once, and an excluded room's don't count. When the count is over, the pressure
+  does rise, up to 400 Pa. Otherwise it falls, if it's above the lowest pressure. The ducts at the fan
+  are at that same pressure. Each vote is recorded with its true requests, settings and count.
 - *Only tested.* How much air a thermostat wants, and whether a room sends one, two or three
   requests. Generated sessions are also compared with a plain model of the vote.
 - *Not covered.* Starting over, a mystery or a job begins a new session, at its own pressure.
 
 **The controller never trims the pressure to less than the setting.**
 
-- *Proved.* No vote of a session lowers the pressure to less than the lowest that was set for it. A
-  trim is 4 Pa, or stops on the setting. Moving the setting doesn't move the pressure, and nothing
-  else in a session changes the setting. It's 60 Pa in a new day, throughout a call and on the sound
-  floor. The headline says that the fan is easing only if it's about to fall, and blames the setting
-  only if that's over 60 Pa and the fan will stay where it is, on the setting or below it.
-- *Only tested.* The slider, the vote's words, the prices, and that a mystery begins at 60 Pa. That
-  figures at 60 Pa and jobs' codes are as before rests on the earlier tests, whose answers stand.
+- *Proved.* A trim is 4 Pa, or stops on the "Lowest pressure" setting, and never passes it. Moving
+  the setting doesn't move the pressure, and nothing else in a session changes the setting. It's
+  60 Pa after Start over, throughout a call and on the sound floor. The headline says that the fan is
+  easing only if this minute's vote will lower it. It blames the setting only if that's over 60 Pa,
+  the fan is on it or below it, and this minute's vote won't move the fan.
+- *Only tested.* That prices go by the setting, and that a mystery begins at 60 Pa. Figures at 60 Pa
+  and jobs' codes still pass the tests that were written before there was a setting.
+- *Not covered.* That turning the setting down will help when the headline blames it. A faulty room
+  may then keep the fan just as high.
 
 **A room excluded from the vote still shows its discomfort and keeps its minimum damper opening.**
 
@@ -118,72 +121,74 @@ A call passes just when all six of these hold.
   follows its temperature, except within 0.01° of a boundary. Cold, comfortable, warm and hot each
   have a word of their own. An excluded room is always among the listed suspects, and is never named
   as driving the fan. Unless the headline is about the fan, it counts every uncomfortable room.
-- *Only tested.* Each room's own minimum, what the words are, and that the page shows them. Tests
+- *Only tested.* The figure for each room's minimum, and the words and colors for discomfort. Tests
   exclude all twelve rooms, some cold, some warm and some hot, and read each one's tile, row and
   panel at a laptop's width and a phone's. site/test/colors.mjs checks the painted colors in those
   places, for one room of each kind.
 
 **A room is named as driving the fan only for requests that it made since it was last repaired.**
 
-- *Proved.* A named room is asking in this minute's vote, or asked in a recorded one that came after
-  its latest repair. Taking a fault away dates a repair of that room alone, after every vote on
-  record and before every later one. So does a call's repair when it finishes, needless or not.
-  Changing a fault doesn't, and none of these rewrites a vote.
-- *Only tested.* Which recent vote counts as the last one won, and that all its winners are named.
-  Generated sessions are compared with a diary of votes, from which each repair erases its room.
+- *Proved.* A named room is asking in this minute's vote, or has asked since its latest repair.
+  Taking a fault away counts as a repair of that room alone, and changing a fault doesn't. Neither
+  rewrites a past vote.
+- *Only tested.* That a service call's finished repair counts too, even if it was needless. Which
+  recent vote the headline goes by, and that it names all the rooms that won it. Generated sessions
+  are compared with a diary of votes, from which each repair erases its room.
 
 **Every uncomfortable room is among the listed suspects.**
 
 - *Proved.* A room that's cold, warm or hot is in the list. Each row has its true rank, and the rows
   are in the ranking's order.
-- *Only tested.* That the table draws that list, and drops a quiet room once it's comfortable.
+- *Only tested.* That a quiet room outside the top six leaves the list once it's comfortable.
 
 **A call passes just when all six conditions hold.**
 
-- *Proved.* The verdict is "Passed" just then. The report has just the unmet conditions, each with
-  just the rooms at issue or the true figures. Nobody passes without having begun the right repair
-  for each of the job's faults, in its own room, at least 30 minutes before. When a repair's 30
-  minutes are up, its room's fault goes if it's of that kind, and otherwise the repair is needless.
-  Before then it's neither. One repair or test runs at a time, and a call can be signed off just
-  when none does. Otherwise it ends at 14:30, with no work under way, and then nothing changes it.
-- *Only tested.* The report's other words, its energy, and which work it marks as needless or
-  unfinished. That a repair holds a damper as Close does, and that a job is in force from 9:00.
-  Generated calls are compared with a plain model, and a hundred drawn jobs are played to a pass.
+- *Proved.* The verdict is "Passed" just then. The report lists just the unmet conditions, with the
+  rooms at issue, the number ignored or the two pressures. Nobody passes without having begun the
+  right repair for each of the job's faults, in its own room, at least 30 minutes before. When a
+  repair's 30 minutes are up, and not before, it takes away a fault of its kind or counts as
+  needless. One repair or test runs at a time, and a call can be signed off just when none does. A
+  call that isn't signed off ends at 14:30. Once it has ended, no work goes on and nothing changes it.
+- *Only tested.* The report's temperatures and energy, and which work it marks as needless or
+  unfinished. That a repair holds a damper as the Close test does, and that a job is in force from
+  9:00. Generated calls are compared with a plain model, and 100 drawn jobs are played to a pass.
 
 **During a call the page never names a hidden fault, and while a repair runs, nothing shows whether
 it's the right one.**
 
-- *Proved.* Which repair was chosen makes no difference to the session until that repair's time is
-  up. The session has the floor, its history and the readings, from which every figure and price is
-  worked out.
-- *Only tested.* All that the page draws. For each kind of fault, a test compares the page's text at
-  each minute of the three repairs, and looks for the fault's name. Another clicks at random.
+- *Proved.* Until a repair's time is up, the floor, its history and its test readings are the same
+  whichever of the three repairs was chosen.
+- *Only tested.* That the page is the same too, and never names a hidden fault. For each kind of
+  fault, a test compares the page's text at each minute of the three repairs, and looks for the
+  fault's name. Another clicks at random.
 
 **The same job, with the same actions at the same minutes, gives the same report.**
 
-- *Proved.* Each action that takes effect is logged at its own minute, and the report has that log.
-  A job opens with just its own faults and settings, and one that's set from a floor has just that
-  floor's, but for its lowest pressure. A code is accepted only if it's exactly the one that its job
+- *Proved.* Each action that takes effect is added to the call's log at its own minute, and the
+  report has the log as it stands at the end. A job that's set from a floor has just that floor's
+  faults, excluded rooms and number ignored. A call opens with just its job's faults.
+- *Checked whenever a link is opened.* Its code is refused unless it's exactly the one that its job
   would be given.
 - *Only tested.* The rule itself. A call uses no clock and no random numbers, and generated calls
-  give one report whether time passes 1, 5 or 60 minutes at a step. That a code reads back as its
-  job, and is refused with any one character changed, missing or added, is tested on generated jobs.
+  give one report whether time passes 1, 5 or 60 minutes at a step. That a call opens with its job's
+  excluded rooms and number ignored, and that passing time leaves the log alone. That a code reads
+  back as its job, and is refused with any one character changed, missing or added.
 
 These are proved too.
 
-- The ranking has every room once, in order of its score.
+- The ranking has every room once, in order of its recent requests and then its damper's opening.
 - When this minute's vote counts more requests than it ignores, the headline doesn't say that the fan
   is easing. If it names rooms as driving the fan then, they're just the rooms whose requests count.
 - The sound floor that waste is measured against never has a fault, a test or a changed setting, and
   goes by its own vote and its own air.
 - A mystery accepts just the room and the cause that it drew.
 
-The proofs stop at the page's state. That each control makes the right change, and all that the page
-draws, is only tested. So are adding up a room's score, when the headline turns to the fan, putting a
-mystery's fault in its room, the heat model, the energy costs and what the test movements find.
+These are only tested too: adding up a room's recent requests and openings, when the headline turns
+to the fan, putting a mystery's fault in its room, the heat model, the energy costs and what the test
+movements find.
 
-The proofs are about calls that return. Indexes, overflow, the ranges of numbers and that a flow is
-a number and isn't negative are checked at run time, and it's only tested that none of those fails.
+The proofs don't rule out an error that stops the simulation, such as a number out of range or a
+negative flow. Those are checked as it runs, and it's only tested that none happens.
 
 ## Decisions where the brief is silent
 
