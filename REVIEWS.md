@@ -56,3 +56,64 @@ These follow from what README.md says, but could hurt a user.
   reports are marked.
 - **One press of Escape discards a report for good,** saved or not, and so does a reload. Getting it
   back means doing the call again.
+
+## 2027-01-08, at d6b6413
+
+The code is the same as in the review above, so its two bugs still stand. This one looked elsewhere.
+
+**What was tried.** The built page, in Chromium with a touch screen emulated, which has larger
+letters and buttons than the layout tests see: widths from 320 to 1,400, taps, double taps, swipes,
+and dialogs on a phone held sideways. Also Back with and without the browser's cache, held keys,
+high contrast, the focus as suspects change places, a processor six times slower, and memory over
+45 simulated days. Through the rules alone, 500 jobs of three extreme faults with any settings were
+played to a pass, 3,000 random runs of test movements gave no wrong finding, and the headline was
+followed for a day with each of 168 heaters and stuck dampers. No real phone, other browser or
+screen reader was tried.
+
+Two bugs were found. The first can lose a call.
+
+### Bugs
+
+**1. On some phones, Pause puts "Start over" where "Skip an hour" was, and a tap there abandons the
+call.**
+
+- *Input.* On a touch screen 402 pixels wide, open `/?job=212941adcce8e08d10759fd7`. Choose
+  Boardroom, and tap "Free the damper". Scroll to the top, tap Pause, and then tap where "Skip an
+  hour" was a moment before.
+- *Right answer.* The call goes on, an hour later, as it does at 430 pixels. Pausing shouldn't move
+  the buttons, least of all put one that discards work in the place of one that's used all the time.
+- *What it did.* While the clock runs, "Skip an hour" has a row to itself. Pause moves it to the row
+  above, and the whole page jumps up by a row. The tap landed on "Start over", which asks nothing.
+  The clock read 8:00, and the call, its log and the job's address were gone. The buttons jump at
+  every width from 396 to 411 with a touch screen, and from 374 to 385 with a mouse. Those widths
+  are for Liberation Sans, and another font will move them.
+
+**2. With a mild fault, the headline flickers as the pressure hunts.**
+
+- *Input.* Start over, and pause at 8:00. Add a heater to Support, set it to 1,000 W, and run at
+  Normal speed.
+- *Right answer.* A steady headline. README.md says that it looks back ten minutes "so that it
+  doesn't flicker as the pressure hunts".
+- *What it did.* At every minute from 8:56 to 9:06, which is twice a second, it swapped between a
+  red "Support is driving the fan" and a green "Every room is comfortable", as the pressure hunted
+  between 173 and 182 Pa. It changed 19 times from 8:45 to 9:15, and 13 more from 14:34 to 14:58.
+  The headline is also marked for screen readers to announce each change. Of the 168 faults, 7
+  changed it over 40 times in a day, such as 1,000 W in Kitchen, or Accounts stuck at 50%.
+
+### For the owner to decide
+
+- **An instructor can set a job whose fault hardly shows, and isn't warned.** Job
+  `06f27447a616c5f2bf591fb0` is a 500 W heater in Sales. The headline is "Every room is comfortable"
+  for all four hours, and a sweep of Sales matches a sound room's. On arrival Sales ranks sixth with
+  no requests, and a sound Classroom is first with 30. Signing off fails with "A fault is left in:
+  Sales.", and a wrong guess at a repair would fail too. The headline is as quiet for 500 W in
+  Reception, Accounts, Boardroom or Kitchen. Should "Set this floor as a job" say so?
+- **Holding H down ends a call.** Each repeat of the key skips another hour, so the third repeat
+  reaches 14:30 and "Not passed". Should a held key count once?
+- **Scrolling on a phone can change the vote.** In the job of bug 1, swipe up from the middle of
+  "Requests to ignore". The page scrolls, and the setting goes from 1 to 4. The report lists that as
+  the trainee's doing, and fails condition 4 unless they've put it back. Chromium's sliders do this
+  by themselves, but on a phone this one spans the panel.
+- **The layout is tested only with a mouse.** With a touch screen, the suspects' table is up to
+  9 pixels too wide at widths from 360 to 368. It runs into the panel's padding, and can still be
+  read.
