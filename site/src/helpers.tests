@@ -1,5 +1,5 @@
 // Steps and targets that the page's tests share.
-import test_tabs { BrowserTab, css, open_tab, wait }
+import test_tabs { BrowserTab, css, open_blank_tab, open_tab, wait }
 import ./rules/job_codes
 import ./rules/jobs { Job }
 import ./rules/places { Place }
@@ -15,6 +15,17 @@ pub fn open_paused() -> BrowserTab {
 pub fn link_to(job: Job) -> Text { "/?job={job_codes.write(job)}" }
 
 pub fn open_job(job: Job) -> BrowserTab { open_tab(link_to(job)) }
+
+// A touch screen has larger letters and buttons than a screen with a mouse.
+pub type Device = touch | mouse
+
+pub fn open_with(device: Device, width: Int, address: Str) -> BrowserTab {
+  tab = open_blank_tab()
+  if device == :touch { tab.add_touch_screen() }
+  tab.resize(width, 800)
+  tab.visit(address)
+  tab
+}
 
 // The session that the page opens on, for a test to work out its own answers from.
 pub fn opening_session() -> Session { Session.with_fault(:boardroom, :stuck(25), 90, 90) }

@@ -1,0 +1,43 @@
+import test_tabs { BoundingBox, BrowserTab, css }
+import ../helpers { Device, link_to, open_with, shown, tile }
+import ../rules/jobs { job_a }
+
+with test_tabs
+
+fn buttons(tab: BrowserTab) -> List<BoundingBox> {
+  tab.bounding_boxes(css(".console > header button"))
+}
+
+fn middle(box: BoundingBox) -> (F64, F64) { (box.x + box.width / 2.0, box.y + box.height / 2.0) }
+
+test "after Pause, a tap where Skip an hour was goes on with the call" {
+  tab = open_with(:touch, 402, link_to(job_a()))
+  for target in [tile(:boardroom), "Free the damper"] { tab.tap(target) }
+  tab.scroll_by(css(".room-panel"), 0.0, -5000.0)
+  (running, skip) = (buttons(tab).map(middle), middle(tab.bounding_box("Skip an hour")))
+
+  // A button that's tapped shrinks about its middle for a moment.
+  tab.tap("Pause")
+  paused = buttons(tab).map(middle)
+  expect running.size == 8 and paused.size == 8
+  for i, (x, y) in running {
+    expect paused[i].0.is_near(x, 0.01) and paused[i].1.is_near(y, 0.01)
+  }
+
+  tab.finger_down(css("html"), skip.0, skip.1)
+  tab.finger_up()
+  expect shown(tab, ".clock, .finished") == ["Day 1 11:30", "Work finished"]
+}
+
+test "pausing moves no button at the widths where a row is nearly full" {
+  device = each(Device.all)
+  tab = open_with(device, 402, "/")
+  widths: List<Int> = if device == :touch { [320, 396, 411, 516, 845, 1335] } else { [374, 385] }
+  for width in widths {
+    tab.resize(width, 800)
+    running = buttons(tab)
+    tab.press("p")
+    expect tab.is_visible("Run") and buttons(tab) == running
+    tab.press("p")
+  }
+}
