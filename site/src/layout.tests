@@ -1,7 +1,7 @@
-// Nothing in the suspects' table, the room's panel, the vote or a service call is cut off, from 320
-// pixels up.
-import test_tabs { BrowserTab, css }
-import ./helpers { open_job, open_paused, shown, tile }
+// Nothing in the suspects' table, the room's panel, the vote or a service call is cut off, and the
+// top bar's buttons stay put, from 320 pixels up.
+import test_tabs { BoundingBox, BrowserTab, css }
+import ./helpers { Device, open_job, open_paused, open_with, shown, tile }
 import ./rules/jobs { job_b }
 import ./rules/places { Place }
 
@@ -139,6 +139,29 @@ test "a small phone keeps the ways to begin again on one row" {
   boxes = tab.bounding_boxes(css(".starts button"))
   expect boxes.size == 4 and boxes.all(box => box.y == boxes[0].y)
   expect not tab.overflows_horizontally(css("html, .starts button"))
+}
+
+test "the top bar's buttons are in the same places at every width, whatever the clock is doing" {
+  set_time_limit(360s)
+  tab = open_with(each(Device.all), 320, "/")
+  buttons = css(".console > header button")
+  tab.press_in("Start over", "enter")
+  expect shown(tab, ".clock, .pause") == ["Day 1 8:00", "Pause"]
+  var places = List<List<BoundingBox>>()
+  expect widths_that_fail(tab, () => {
+    places.push(tab.bounding_boxes(buttons))
+    not tab.overflows_horizontally(css("html, .pause"))
+  }) == []
+
+  // Everything in the bar that can change does, and the day and the hour each gain a digit.
+  tab.press_in("Fast", "enter")
+  tab.press("p")
+  for _ in 0..92 { tab.press("h") }
+  expect shown(tab, ".clock, .pause") == ["Day 10 10:00", "Run"]
+  expect widths_that_fail(tab, () => {
+    tab.bounding_boxes(buttons) == places.remove(0)
+      and not tab.overflows_horizontally(css("html, .clock, .pause"))
+  }) == []
 }
 
 test "a call's controls fit at every width, during a repair and after it" {
