@@ -223,6 +223,8 @@ negative flow. Those are checked as it runs, and it's only tested that none happ
   and a test's price goes under its title. That's tested at widths from 320 to 1,600, with a call's
   repairs and deadline and the vote's sliders too. On a phone each of those sliders goes under its
   name. A job's link, the guide and the report are tested at four widths.
+- Pausing or running moves no button in the top bar, and nor does the speed or the time on the clock.
+  That's tested at widths from 320 to 1,600, with a mouse and with an emulated touch screen.
 - A test's button keeps the focus during and after its test, and so does a wrong call's. Both look
   unavailable and are announced so, and pressing them does nothing. After Repair, or once a debrief
   closes, the focus is on the heading over the room's fault controls, where Enter and Space do
