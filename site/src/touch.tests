@@ -50,28 +50,35 @@ const sliders: List<(Text, Text)> = [
   ("Heater power", "Add a heater"),
 ]
 
+type Which = Int where 0 <= it <= 4
 type Percent = Int where 0 <= it <= 100
 type Pixels = Int where -120 <= it <= 120
 
 // Where on a slider a finger lands, and the turns that it takes from there.
-data Gesture { along: Percent, across: Percent, turns: List<(Pixels, Pixels)> }
+data Gesture { slider: Which, along: Percent, across: Percent, turns: List<(Pixels, Pixels)> }
   where turns.size <= 2
 
 test "no gesture both scrolls the page and changes a slider" (gesture: Gesture) {
   set_time_limit(120s)
-  (slider, button) = each(sliders)
+  (slider, button) = sliders[gesture.slider]
   tab = open_with(:touch, 402, "/")
   tab.click(button)
   expect tab.count(css("[type=range]")) == 3
+
+  // The slider is brought to the middle of the screen, so that the finger has room.
   tab.hover(slider)
+  tab.scroll_by(slider, 0.0, tab.bounding_box(slider).y - 400.0)
   (box, value, screen) = (tab.bounding_box(slider), tab.value(slider), tab.screen())
 
-  // A slider's box has round corners, which a finger would miss.
+  // Its box has round corners, which a finger would miss.
   x = 4.0 + F64(gesture.along) / 100.0 * (box.width - 8.0)
   y = 4.0 + F64(gesture.across) / 100.0 * (box.height - 8.0)
   tab.finger_down(slider, x, y)
-  for (right, down) in gesture.turns { tab.finger_move(slider, x + F64(right), y + F64(down)) }
-  tab.finger_move(slider, x, y - 200.0)
+  for (right, down) in gesture.turns {
+    tab.finger_move(slider, (x + F64(right)).clamp(-box.x, 401.0 - box.x), y + F64(down))
+  }
+
+  tab.finger_move(slider, x, y - 120.0)
   tab.finger_up()
 
   // A change of setting can move the slider by a line of text, and a scroll moves it further.

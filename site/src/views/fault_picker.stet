@@ -4,6 +4,7 @@ import ../console
 import ../rules/faults { Fault, Kind }
 import ../rules/places { Place }
 import ./fault_heading { FaultHeading }
+import ./slider { Slider }
 
 pub table icon_of(kind: Kind) -> icons.Drawing {
   :stuck   => icons.lock
@@ -59,38 +60,35 @@ view Severity(fault: Fault, minimum: Int, on.change: Fault) {
     match fault {
       :stuck(opening) => {
         "Stuck {opening}% open"
-        <input
-          type="range"
+        <Slider
           aria-label="Stuck opening"
           min={minimum}
           max="100"
           step="5"
-          value={opening}
-          on.input={on.change(:stuck(value))}
+          setting={opening}
+          on.slide={on.change(:stuck(value))}
         />
       }
       :crushed(lost) => {
         "Crushed by {lost}%"
-        <input
-          type="range"
+        <Slider
           aria-label="Crush"
           min="30"
           max="85"
           step="5"
-          value={lost}
-          on.input={on.change(:crushed(value))}
+          setting={lost}
+          on.slide={on.change(:crushed(value))}
         />
       }
       :heater(watts) => {
         "Heating at {watts.with_commas()} W"
-        <input
-          type="range"
+        <Slider
           aria-label="Heater power"
           min="500"
           max="4000"
           step="250"
-          value={watts}
-          on.input={on.change(:heater(value))}
+          setting={watts}
+          on.slide={on.change(:heater(value))}
         />
       }
     }

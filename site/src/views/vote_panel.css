@@ -9,8 +9,8 @@
 
 /* On a phone a slider goes under its name, so that a finger can pick out one step. */
 label { display: flex; flex-wrap: wrap; align-items: center; gap: 0 16px; white-space: nowrap }
-input { flex: 1 1 170px }
-input[aria-disabled="true"] { opacity: 0.5; cursor: not-allowed }
+label :global(input) { flex: 1 1 170px }
+label :global(input[aria-disabled="true"]) { opacity: 0.5; cursor: not-allowed }
 
 /* The names are of one width, so the sliders line up, and neither shifts as the value grows. */
 .name { display: flex; flex: 0 0 11.5em; justify-content: space-between }

@@ -1,6 +1,7 @@
 // The vote that the controller is about to hold, and its two settings.
 import ../console
 import ../rules/controller { Controller, least_pressure, most_ignored, most_lowest }
+import ./slider { Slider }
 
 fn outcome(settings: Controller, count: Int) -> Text {
   change = settings.pressure_after(count) - settings.pressure
@@ -32,12 +33,11 @@ pub view VotePanel() {
     <p class="outcome" class.raising={@count > @settings.ignored}>{outcome(@settings, @count)}</p>
     <label>
       <span class="name">"Requests to ignore"</span>
-      <input
-        type="range"
+      <Slider
         min="0"
         max={most_ignored}
-        value={@settings.ignored}
-        on.input={console.set_ignored(value)}
+        setting={@settings.ignored}
+        on.slide={console.set_ignored(value)}
       />
     </label>
     <LowestPressure/>
@@ -51,16 +51,15 @@ view LowestPressure() {
 
   <label>
     <span class="name">"Lowest pressure " <strong class="lowest">"{@lowest} Pa"</strong></span>
-    <input
-      type="range"
+    <Slider
       aria-label="Lowest pressure"
       aria-valuetext="{@lowest} Pa"
       aria-disabled={@is_unavailable}
       min={least_pressure}
       max={most_lowest}
       step="10"
-      value={@lowest}
-      on.input={console.set_lowest(value)}
+      setting={@lowest}
+      on.slide={console.set_lowest(value)}
     />
   </label>
   if @is_unavailable {
