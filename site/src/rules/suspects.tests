@@ -24,6 +24,32 @@ test "the faulty room ranks first, and is named as the driver all day" {
   }
 }
 
+fn pressures(session: Session) -> (Int, Int) {
+  (session.floor.controller.pressure, session.twin.controller.pressure)
+}
+
+test "a 1,000 W heater in Support drives the fan at every minute from 8:45 to 15:43" {
+  var session = Session.with_fault(:support, :heater(1000), 0, 0)
+  for minute in 0..=464 {
+    expect situation(session) == if 45 <= minute <= 463 { :driven_by([:support]) } else { :settled }
+    if minute == 57 { expect pressures(session) == (173, 136) }
+    session.run(1)
+  }
+}
+
+test "the votes of a room that's excluded or repaired don't keep the headline on the fan" {
+  var session = Session.with_fault(:support, :heater(1000), 0, 60)
+  if each(false, true) {
+    session.set_excluded(:support, true)
+  } else {
+    session.set_fault(:support, none)
+  }
+
+  expect situation(session) == :easing and pressures(session) == (179, 133)
+  session.run(1)
+  expect situation(session) == :settled and pressures(session) == (175, 138)
+}
+
 test "nobody is blamed on a sound floor, however many requests are ignored" {
   var session = Session()
   session.set_ignored(each(0, 1, 2, 8))

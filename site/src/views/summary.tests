@@ -1,5 +1,5 @@
-import test_tabs { css, wait }
-import ../helpers { open_paused, opening_session, shown, tile }
+import test_tabs { BrowserTab, css, wait }
+import ../helpers { let_run, open_paused, opening_session, shown, tile }
 
 with test_tabs
 
@@ -100,4 +100,35 @@ test "a repaired room is named while it still helps to win the vote" {
   wait(5.6s)
   expect shown(tab, ".clock") == ["Day 1 12:11"]
   expect shown(tab, ".headline h2") == ["Support is driving the fan"]
+}
+
+// A new day, paused at 8:00, with a heater that only just drives the fan.
+fn with_mild_heater() -> BrowserTab {
+  tab = open_paused()
+  for button in ["Start over", "Pause", tile(:support), "Add a heater"] { tab.click(button) }
+  tab.type("Heater power", "1000")
+  tab
+}
+
+test "a mild fault's headline holds steady while the pressure hunts" {
+  set_time_limit(120s)
+  tab = with_mild_heater()
+  tab.click("Run")
+  wait(0.1s)
+  for minute in 1..=66 {
+    wait(0.5s)
+    expect shown(tab, ".clock, .headline h2") == [
+      "Day 1 {words.time_of_day(minute)}",
+      if minute < 45 { "Every room is comfortable" } else { "Support is driving the fan" },
+    ]
+  }
+}
+
+test "a mild fault's room stops being named as soon as it's excluded or repaired" {
+  tab = with_mild_heater()
+  for button in ["Skip an hour", each("Exclude from the vote", "Repair")] { tab.click(button) }
+  expect shown(tab, ".headline h2, .fan .reading") == ["The fan is easing down", "179 Pa"]
+  tab.click("Run")
+  let_run(tab, 1)
+  expect shown(tab, ".headline h2, .fan .reading") == ["Every room is comfortable", "175 Pa"]
 }
