@@ -77,6 +77,7 @@ pub type Session {
   claim every _, minute in @repaired_at { minute <= @floor.minute }
   // The twin keeps the same time, and nothing that the trainee does reaches it.
   claim @twin.minute == @floor.minute
+  claim @history[@history.size - 1].twin_pressure == @twin.controller.pressure
   claim every method except [run, advance] { identical(@twin, old @twin) }
   claim @twin.controller.ignored == 1 and @twin.controller.excluded.is_empty()
   claim @twin.controller.lowest == 60

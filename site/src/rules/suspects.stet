@@ -1,4 +1,5 @@
 // Ranks the rooms by how hard they've been asking, and says who's behind the present pressure.
+import ./controller { tally }
 import ./floor { Floor }
 import ./places { Place }
 import ./session { Sample, Session }
@@ -105,6 +106,15 @@ spec fn has_asked_since_repair(session: Session, place: Place) -> Bool {
   })
 }
 
+// Whether a past vote is won as things are set now, without what a room asked before its repair.
+spec fn still_wins(session: Session, sample: Sample) -> Bool {
+  standing = sample.ballots.filter(ballot => {
+    not (session.repaired_at.get(ballot.place) is some(minute) and minute >= sample.minute)
+  })
+
+  tally(standing, session.floor.controller.excluded) > session.floor.controller.ignored
+}
+
 pub fn situation(session: Session) -> Situation {
   // No room's discomfort is left out, whether or not it has a vote, and one that has no vote is
   // never blamed for the fan.
@@ -127,6 +137,18 @@ pub fn situation(session: Session) -> Situation {
         == (session.floor.requests_from(place) > 0 and not session.floor.is_excluded(place))
     }
   }
+
+  // A won vote that leaves the fan 40 Pa above the sound floor's keeps rooms named for ten votes,
+  // however the gap moves. At any other time, the headline is about the fan just while it's that
+  // high.
+  spec is_high = session.floor.controller.pressure - session.twin.controller.pressure >= 40
+  spec was_driven = latest(session.history, 10).any(sample => {
+    still_wins(session, sample) and (is_high or sample.pressure - sample.twin_pressure >= 40)
+  })
+
+  claim (result is :driven_by(_)) == (was_driven or (is_high and is_won))
+  claim (result is :easing | :held_up) == (is_high and result is not :driven_by(_))
+  claim if result is :driven_by(places) { not places.is_empty() }
 
   // The fan is said to be easing only if it's about to fall. The lowest pressure is blamed only if
   // it has been turned up, and is what keeps the fan from falling.

@@ -133,35 +133,58 @@ fn requests_now(session: Session) -> List<Int> {
   Place.all.map(place => Int(session.floor.requests_from(place)))
 }
 
-// Whom to name, by this minute's vote and a diary of the earlier ones.
-fn blamed(session: Session, diary: List<List<Int>>) -> List<Place> {
+// Each room's requests at a past vote, and how far it left the fan above the sound floor's.
+data Vote { requests: List<Int>, gap: Int }
+
+fn gap_now(session: Session) -> Int {
+  session.floor.controller.pressure - session.twin.controller.pressure
+}
+
+// The rooms that win with these requests, as things are set now.
+fn winners(session: Session, requests: [Int]) -> List<Place> {
   voters = Place.all.filter(place => not session.floor.is_excluded(place))
-  for vote in [requests_now(session)] + diary.reversed()[..min(diary.size, 10)] {
-    if voters.sum(place => vote[Int(place)]) > session.floor.controller.ignored {
-      return voters.filter(place => vote[Int(place)] > 0)
-    }
+  if voters.sum(place => requests[Int(place)]) <= session.floor.controller.ignored { return [] }
+  voters.filter(place => requests[Int(place)] > 0)
+}
+
+// Whom to name, by this minute's vote and a diary of the earlier ones.
+fn blamed(session: Session, diary: List<Vote>) -> List<Place> {
+  recent = diary.reversed()[..min(diary.size, 10)]
+  was_driven = recent.any(vote => vote.gap >= 40 and not winners(session, vote.requests).is_empty())
+  if gap_now(session) < 40 and not was_driven { return [] }
+  for requests in [requests_now(session)] + recent.map(vote => vote.requests) {
+    places = winners(session, requests)
+    if not places.is_empty() { return places }
   }
 
   []
 }
 
-test "the headline goes by a diary from which each repair erases its room" (steps: List<Step>) {
-  var session = Session(), diary = List<List<Int>>()
+// A floor with its fan at the highest, or one that's hunting about 40 Pa above a sound floor's.
+fn troubled_session(is_mild: Bool) -> Session {
+  if is_mild { return Session.with_fault(:support, :heater(1000), 0, 44) }
+  var session = Session()
   for place in troubled { session.set_fault(place, :stuck(25)) }
   session.run(60)
+  session
+}
+
+test "the headline goes by a diary from which each repair erases its room" (steps: List<Step>) {
+  var session = troubled_session(each(false, true)), diary = List<Vote>()
   for step in [Step.wait(5), Step.wait(5)] + steps {
     match step {
       :wait(minutes) => for _ in 0..minutes {
-        diary.push(requests_now(session))
+        requests = requests_now(session)
         session.run(1)
+        diary.push(Vote { requests, gap: gap_now(session) })
       }
       :repair(i) => {
         session.set_fault(troubled[i], none)
-        for edit vote in diary { vote[Int(troubled[i])] = 0 }
+        for edit vote in diary { vote.requests[Int(troubled[i])] = 0 }
       }
       :finish_repair(i, kind) => {
         _ = session.finish_repair(troubled[i], kind)
-        for edit vote in diary { vote[Int(troubled[i])] = 0 }
+        for edit vote in diary { vote.requests[Int(troubled[i])] = 0 }
       }
       :damage(i, fault) => session.set_fault(troubled[i], fault)
       :ignore(count) => session.set_ignored(count)
@@ -171,8 +194,8 @@ test "the headline goes by a diary from which each repair erases its room" (step
 
     match situation(session) {
       :driven_by(places) => expect places == blamed(session, diary)
-      :easing | :held_up => expect blamed(session, diary).is_empty()
-      else => expect session.floor.controller.pressure < session.twin.controller.pressure + 40
+      :easing | :held_up => expect blamed(session, diary).is_empty() and gap_now(session) >= 40
+      else => expect blamed(session, diary).is_empty() and gap_now(session) < 40
     }
   }
 }
