@@ -126,6 +126,16 @@ A *session* is one run of the floor, until Start over, a mystery or a job begins
   panel at a laptop's width and a phone's. site/test/colors.mjs checks the painted colors in those
   places, for one room of each kind.
 
+**Once a won vote leaves the fan 40 Pa or more above the sound floor's, the headline names rooms as
+driving the fan for as long as that vote is among the last ten.**
+
+- *Proved.* It names at least one room then, even if the gap has dipped below 40 Pa, provided that
+  the vote is still won as things are set now, and without what a room asked before its repair. At
+  all other times the headline is about the fan just while the gap is 40 Pa or more. Each vote is
+  recorded with the sound floor's true pressure.
+- *Not covered.* That the headline never changes twice in a few minutes. The gap can touch 40 Pa
+  without a won vote's having left it there, as when the sound floor's pressure falls.
+
 **A room is named as driving the fan only for requests that it made since it was last repaired.**
 
 - *Proved.* A named room is asking in this minute's vote, or has asked since its latest repair.
@@ -183,9 +193,8 @@ These are proved too.
   goes by its own vote and its own air.
 - A mystery accepts just the room and the cause that it drew.
 
-These are only tested too: adding up a room's recent requests and openings, when the headline turns
-to the fan, putting a mystery's fault in its room, the heat model, the energy costs and what the test
-movements find.
+These are only tested too: adding up a room's recent requests and openings, putting a mystery's
+fault in its room, the heat model, the energy costs and what the test movements find.
 
 The proofs don't rule out an error that stops the simulation, such as a number out of range or a
 negative flow. Those are checked as it runs, and it's only tested that none happens.
@@ -204,12 +213,13 @@ negative flow. Those are checked as it runs, and it's only tested that none happ
 - While the pressure is below the lowest that's set, a vote that doesn't raise it says "The fan is
   below its lowest pressure.", and the headline treats the fan as resting on the setting. In a
   mystery, the advice to turn the setting down follows the usual instructions.
-- Between won votes the headline looks back ten minutes, so that it doesn't flicker as the pressure
-  hunts. It counts nothing that a room asked before its latest repair, either to decide whether a
-  vote was won or to name rooms. Solving a mystery is a repair, and so is a service call's finished
-  work, even if it was needless. Changing a fault's kind or severity isn't. Later requests count like
-  any room's, so a repaired room that's still hot can be named. The ranking, the chart and the
-  recorded votes keep the room's whole past.
+- The headline names the winners of this minute's vote, or else of the latest won vote among the
+  last ten. A past vote counts as won only as things are set now. The headline counts nothing that a
+  room asked before its latest repair, either to decide whether a vote was won or to name rooms.
+  Solving a mystery is a repair, and so is a service call's finished work, even if it was needless.
+  Changing a fault's kind or severity isn't. Later requests count like any room's, so a repaired room
+  that's still hot can be named. The ranking, the chart and the recorded votes keep the room's whole
+  past.
 - The table lists the top six suspects, and any other room that has asked lately, is excluded or is
   uncomfortable. Discomfort doesn't change a rank, so a room that's stuck open and cold may be last.
 - A room sends one, two or three requests a minute, by how short of air it is. One request is

@@ -23,6 +23,8 @@ pub data Sample {
 }
 
 pub fn Sample.requests_from(self, place: Place) -> Int {
+  claim (result > 0) == @ballots.any(ballot => ballot.place == place and ballot.requests > 0)
+
   @ballots.sum(ballot => if ballot.place == place { Int(ballot.requests) } else { 0 })
 }
 

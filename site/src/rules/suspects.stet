@@ -167,9 +167,13 @@ pub fn situation(session: Session) -> Situation {
   }
 
   floor = session.floor
-  if floor.controller.pressure >= session.twin.controller.pressure + telling_gap {
+  is_racing = floor.controller.pressure >= session.twin.controller.pressure + telling_gap
+  if is_racing or was_driven_up(session) {
     rooms = drivers(session)
     if not rooms.is_empty() { return :driven_by(rooms) }
+  }
+
+  if is_racing {
     return if floor.controller.can_trim() { :easing } else { :held_up }
   }
 
@@ -177,11 +181,35 @@ pub fn situation(session: Session) -> Situation {
   if suffering.is_empty() { :settled } else { :uncomfortable(suffering) }
 }
 
+// Whether a past vote would still raise the pressure, as things are set now and without what a room
+// asked before its repair.
+fn would_raise(session: Session, sample: Sample) -> Bool {
+  claim result == still_wins(session, sample)
+  claim if result {
+    sample.ballots.any(ballot => {
+      ballot.requests > 0
+        and not session.floor.is_excluded(ballot.place)
+        and not session.is_repaired_since(sample, ballot.place)
+    })
+  }
+
+  standing = sample.ballots.filter(ballot => not session.is_repaired_since(sample, ballot.place))
+  session.floor.controller.count(standing) > session.floor.controller.ignored
+}
+
+// A mild fault holds the gap near the telling one, and it dips below that between won votes.
+fn was_driven_up(session: Session) -> Bool {
+  latest(session.history, driving_minutes).any(sample => {
+    sample.pressure >= sample.twin_pressure + telling_gap and would_raise(session, sample)
+  })
+}
+
 // The rooms behind this minute's vote if it will raise the pressure, or else behind the latest vote
-// that would still raise it, as things are set now and without what a room asked before its repair.
+// that still would.
 fn drivers(session: Session) -> List<Place> {
   spec is_won = session.floor.counted_requests() > session.floor.controller.ignored
-  claim not (is_won and result.is_empty())
+  claim result.is_empty()
+    == not (is_won or latest(session.history, 10).any(sample => still_wins(session, sample)))
   claim every place: Place { not (result.has(place) and session.floor.is_excluded(place)) }
   claim every place: Place {
     if is_won and not session.floor.is_excluded(place) {
@@ -198,11 +226,7 @@ fn drivers(session: Session) -> List<Place> {
   }
 
   samples = latest(session.history, driving_minutes)
-  rise = samples.last_where(sample => {
-    standing = sample.ballots.filter(ballot => not session.is_repaired_since(sample, ballot.place))
-    controller.count(standing) > controller.ignored
-  }) else return []
-
+  rise = samples.last_where(sample => would_raise(session, sample)) else return []
   Place.all.filter(place => {
     rise.requests_from(place) > 0
       and not controller.excluded.has(place)
