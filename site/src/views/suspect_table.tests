@@ -1,4 +1,4 @@
-import test_tabs { css }
+import test_tabs { BrowserTab, css }
 import ../helpers { open_paused, opening_session, shown, tile }
 
 with test_tabs
@@ -57,6 +57,27 @@ test "two rooms that only outvote the ignored number together each cost what exc
   excluded.run(120)
   saved = costs.watt_hours(voting.wasted_watt_minutes - excluded.wasted_watt_minutes)
   expect saved > 500 and shown(tab, ".suspects strong")[..2] == [words.energy(saved); 2]
+}
+
+fn price_of(tab: BrowserTab, title: Str) -> Text {
+  row = shown(tab, names).find_where(name => name.ends_with(title)) else panic("it isn't listed")
+  shown(tab, ".suspects strong")[row]
+}
+
+test "a sound room that helps a faulty one to win the vote costs less than the faulty one" {
+  tab = open_paused()
+  for button in ["Start over", "Pause"] { tab.click(button) }
+  tab.type("Requests to ignore", "2")
+  for button in [tile(:accounts), "Add a heater", "Skip an hour"] { tab.click(button) }
+  expect ["Accounts", "Classroom", "Reception", "Boardroom"].map(title => price_of(tab, title))
+    == ["128 Wh", "58 Wh", "0 Wh", "0 Wh"]
+}
+
+test "beside a room that holds the fan at its highest, only a faulty room's vote costs anything" {
+  tab = open_paused()
+  expect shown(tab, ".suspects strong") == ["1,015 Wh", "0 Wh", "0 Wh", "0 Wh", "0 Wh", "0 Wh"]
+  for button in [tile(:support), "Crush the duct", "Skip an hour"] { tab.click(button) }
+  expect ["Boardroom", "Support"].map(title => price_of(tab, title)) == ["986 Wh", "986 Wh"]
 }
 
 test "a cold room is listed at its true rank, until it's comfortable again" {
