@@ -80,6 +80,23 @@ test "no vote is priced below what excluding its room saves" (damage: Damage) {
   }
 }
 
+test "a sound room's vote is priced at just the difference that it makes to the meter" (
+  damage: Damage,
+  excluded: Set<Place>,
+  lowest: Lowest?,
+  movement: (Movement, Place)?,
+) {
+  var session = damage.session()
+  for place in excluded { session.set_excluded(place, true) }
+  if lowest is some(setting) { session.set_lowest(setting) }
+  if movement is some((chosen, place)) { session.start_trial(chosen, place) }
+  for place in Place.all.filter(it => session.floor.room(it).fault is none) {
+    var voting = copy session
+    voting.set_excluded(place, false)
+    expect F64(of_vote(session.floor, place)).is_near(saved_by_excluding(voting, [place]), 0.51)
+  }
+}
+
 // A floor's own hunting is worth up to about 100 Wh, so this looks only at a waste well above that.
 test "when faulty rooms waste much together, one of them is priced high" (damage: Damage) {
   session = damage.session()
