@@ -145,6 +145,13 @@ driving the fan for as long as that vote is among the last ten.**
   recent vote the headline goes by, and that it names all the rooms that won it. Generated sessions
   are compared with a diary of votes, from which each repair erases its room.
 
+**A sound room's vote is priced at just the difference that it makes to the fan's energy.**
+
+- *Only tested.* That's what excluding it would save over two hours or, if it's excluded, what
+  letting it vote would cost. On generated floors, each price is compared with the meter's reading.
+- *Not covered.* A repair that's under way. Prices assume that any fault will stay, since otherwise
+  they'd show whether it's the right repair.
+
 **Every uncomfortable room is among the listed suspects.**
 
 - *Proved.* A room that's cold, warm or hot is in the list. Each row has its true rank, and the rows
@@ -203,10 +210,9 @@ negative flow. Those are checked as it runs, and it's only tested that none happ
 
 - "The fan energy that each one costs" could mean each suspect or each movement, so it shows both.
   A cost comes from running the floor ahead with the thing and without it, so it can be negative.
-- A vote's price is at least what excluding its room would save. Where other faulty rooms would hold
+- A faulty room's price is at least what excluding it would save. Where other faulty rooms would hold
   the fan up anyway, it's priced with those left out. So the prices don't add up to a total, and
-  excluding just one of several faulty rooms may save nothing. A sound room's vote is priced with
-  the faulty rooms left out too, so one with no requests can show a few tens of watt-hours.
+  excluding just one of several faulty rooms may save nothing.
 - A new session begins at its own pressure, which isn't a rise. "Start over" goes to 220 Pa, even
   from 160 Pa, and a mystery or a job may begin with the fan already driven up. Each resets the clock
   and chart.

@@ -10,15 +10,17 @@ const vote_minutes = 120
 // This is long enough for a room to recover from a test.
 pub const movement_minutes = 45
 
-// The watt-hours that a room's vote will cost, which is at least what excluding it would save. Two
-// faulty rooms hide each other's cost if either could hold the fan up alone, so the vote is also
-// priced with the others hushed.
+// The watt-hours that a room's vote will cost. For a sound room that's what excluding it would
+// save. Two faulty rooms hide each other's cost if either could hold the fan up alone, so a faulty
+// room's vote is also priced with the others hushed.
 pub fn of_vote(floor: Floor, place: Place) -> Int {
+  added = added_by_vote(floor, place, [])
+  if floor.room(place).fault is none { return watt_hours(added) }
   others = Place.all.filter(other => {
     other != place and floor.room(other).fault is not none and not floor.is_excluded(other)
   })
 
-  watt_hours(max(added_by_vote(floor, place, []), added_by_vote(floor, place, others)))
+  watt_hours(max(added, added_by_vote(floor, place, others)))
 }
 
 // This is in watt-minutes.

@@ -36,8 +36,8 @@ pub view SuspectTable() {
       view cell(entry, field) { <Cell entry={entry} field={field}/> }
     </data_table.Table>
     <p class="hint">
-      "A vote's cost is the fan energy that counting it adds over the next two hours, with any "
-      "other faulty room that would hide that cost left out."
+      "A vote's cost is the fan energy that counting it adds over the next two hours. A faulty "
+      "room is priced without any other faulty room that would hide that cost."
     </p>
   </section>
 }
