@@ -43,6 +43,23 @@ test "a finished repair says only that, and clears the room's readings, needless
   expect not tab.is_visible("Work finished")
 }
 
+test "a repair that's dropped at 14:30 isn't called finished, and one that ends just then is" {
+  minute = each(0, 1)
+  tab = open_job(job_a())
+  for button in ["Skip an hour", "Skip an hour", "Skip an hour", "Run"] { tab.click(button) }
+  let_run(tab, 30 + minute)
+  for button in [tile(:boardroom), "Free the damper", "Skip an hour"] { tab.click(button) }
+  report = shown(tab, ".report li")
+  is_fault_left = report.any(line => line.contains("A fault is left"))
+  if minute == 0 {
+    expect report.last() == "14:00 Repair: Free the damper in Boardroom" and not is_fault_left
+    expect shown(tab, ".finished") == ["Work finished"]
+  } else {
+    expect report.last() == "14:01 Repair: Free the damper in Boardroom (unfinished)"
+    expect is_fault_left and not tab.has_text(css("body"), "Work finished")
+  }
+}
+
 // All that the page shows at each minute of a repair, with the plan's faults and its damper's
 // blade.
 fn watch(job: Job, kind: Kind) -> List<Text> {
