@@ -172,6 +172,13 @@ pub fn ServiceCall.sign_off(edit self) {
 
 // Whether the latest work was a repair, and has finished.
 pub fn ServiceCall.has_just_repaired(self) -> Bool {
+  // It's so just when a repair has had its 30 minutes, and no test or repair has begun since.
+  claim result == any i, entry in @log {
+    entry.action is :repair(_, _)
+      and entry.minute + 30 <= @session.floor.minute
+      and every later in i + 1..@log.size { @log[later].action is :exclude(_, _) | :ignore(_) }
+  }
+
   latest = @log.last_where(entry => entry.action is :move(_, _) | :repair(_, _))
   @repair is none and latest?.action is some(:repair(_, _))
 }
