@@ -164,7 +164,8 @@ driving the fan for as long as that vote is among the last ten.**
   rooms at issue, the number ignored or the two pressures. Nobody passes without having begun the
   right repair for each of the job's faults, in its own room, at least 30 minutes before. When a
   repair's 30 minutes are up, and not before, it takes away a fault of its kind or counts as
-  needless. One repair or test runs at a time, and a call can be signed off just when none does. A
+  needless. Work counts as finished just when the latest test or repair is a repair that has had its
+  30 minutes. One repair or test runs at a time, and a call can be signed off just when none does. A
   call that isn't signed off ends at 14:30. Once it has ended, no work goes on and nothing changes it.
 - *Only tested.* The report's temperatures and energy, and which work it marks as needless or
   unfinished. That a repair holds a damper as the Close test does, and that a job is in force from
@@ -255,6 +256,7 @@ negative flow. Those are checked as it runs, and it's only tested that none happ
 - A call's job is in the page's address until its report closes, so a reload with the report open
   also begins the job again. Outside a call, the clock goes on behind the guide.
 - "Work finished" stays in the room's panel, whichever room is chosen, until the next test or repair.
+  A repair that's dropped at 14:30 doesn't get those words.
 - Work that's dropped at 14:30 is in the report, marked unfinished, and such a repair is never
   needless. Each step of the "Requests to ignore" slider is a change of setting.
 - No test movement boosts the fan, since that would break the second rule.

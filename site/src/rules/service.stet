@@ -179,8 +179,8 @@ pub fn ServiceCall.has_just_repaired(self) -> Bool {
       and every later in i + 1..@log.size { @log[later].action is :exclude(_, _) | :ignore(_) }
   }
 
-  latest = @log.last_where(entry => entry.action is :move(_, _) | :repair(_, _))
-  @repair is none and latest?.action is some(:repair(_, _))
+  latest = @log.last_where(entry => entry.action is :move(_, _) | :repair(_, _)) else return false
+  latest.action is :repair(_, _) and @session.floor.minute - latest.minute >= repair_minutes
 }
 
 // While a repair runs, nothing shows whether it's the right one. Its kind makes no difference to
