@@ -4,7 +4,8 @@ A ventilation trainer in a web page. One fan feeds twelve rooms through branchin
 can't get enough air request more pressure, and otherwise the controller trims it. One faulty room
 can keep the fan racing for everyone, and your job is to find out which, and why.
 
-It's written in Stet, whose pages are experimental, and it has only been tried in Chromium.
+It's written in Stet, whose pages are experimental, and it has only been tried in Chromium, where a
+touch screen was emulated.
 
     stet run --watch    # serves it at http://127.0.0.1:8080, with Node 22.15 or later
     stet test           # runs the tests, and with --scripts checks the colors too
@@ -25,7 +26,8 @@ The page opens on a stuck damper in the boardroom. Click any room to choose it.
 - **Take a service call.** Find up to three hidden faults, repair them, undo any workaround, and
   sign off.
 
-Press `?` for a short guide and the keys. Nothing is saved between visits.
+Press `?` for a short guide and the keys. A held key repeats, so holding H skips hour after hour, and
+can end a call. Nothing is saved between visits.
 
 ## The lowest pressure
 
@@ -47,6 +49,9 @@ call", "Draw a job" starts one with two or three of the mystery's faults and one
 this floor as a job" gives a link to the floor's present faults and settings, for a whole class to
 open. It's unavailable with over three faults, or during a mystery or a call.
 
+**Try a job before you set it.** Its fault may be too mild to show, as a 500 W heater in Sales is,
+and the page gives no warning. A call still fails if that fault is left.
+
 **A link's code is no secret from a determined trainee.** It doesn't spell out its faults, but it's
 only scrambled, and the page has all that it takes to read it. A trainee can also sign off at once,
 read the faults in the report, and open the link again. If one character of a code is changed or
@@ -64,8 +69,9 @@ missing, the ordinary page opens, with a notice.
 - **Signing off** is unavailable during a repair or a test. At 14:30 the call ends by itself. A
   repair that finishes just then counts, and unfinished work is dropped.
 - **The report** gives the verdict, the unmet conditions, the job, the minutes, the energy since
-  10:30 and all that the trainee did, and can be saved as text. Closing it leaves the ordinary page
-  on that floor, paused, with any remaining faults on show.
+  10:30 and all that the trainee did, and can be saved as text. Closing it discards it, by Escape
+  too, so save it first. That leaves the ordinary page on that floor, paused, with any remaining
+  faults on show.
 
 A call passes just when all six of these hold.
 

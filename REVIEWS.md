@@ -1,5 +1,8 @@
 # Reviews
 
+The four bugs below have since been fixed, and so has the swipe that changed the vote. The owner has
+settled the other questions as built.
+
 ## 2027-01-08, at f297349
 
 **What was tried.** The built page, in Chromium, with real clicks and keys at widths from 320 to
