@@ -11,6 +11,11 @@ pub const ranking_minutes = 30
 pub data Suspect { place: Place, asked: Int, opening: Int }
 
 fn latest(history: [Sample], minutes: Size) -> [Sample] {
+  claim result.size == min(history.size, minutes)
+  claim every back in 1..=result.size {
+    identical(result[result.size - back], history[history.size - back])
+  }
+
   history[max(history.size - minutes, 0)..]
 }
 
