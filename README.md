@@ -248,8 +248,9 @@ negative flow. Those are checked as it runs, and it's only tested that none happ
   name. A job's link, the guide and the report are tested at four widths.
 - Pausing or running moves no button in the top bar, and nor does the speed or the time on the clock.
   That's tested at widths from 320 to 1,600, with a mouse and with an emulated touch screen.
-- Scrolling never changes a setting. A finger moves a slider only if it sets off more sideways than
-  up or down, so a tap on the track does nothing. That's tested with generated gestures on each slider.
+- Scrolling never changes a setting, which is tested with generated gestures on the sliders. A finger
+  moves a slider only if it sets off more sideways than up or down, so a tap on the track does
+  nothing.
 - A test's button keeps the focus during and after its test, and so does a wrong call's. Both look
   unavailable and are announced so, and pressing them does nothing. After Repair, or once a debrief
   closes, the focus is on the heading over the room's fault controls, where Enter and Space do
@@ -280,4 +281,4 @@ out tabs and resizable panes, since a trainee needs to see the plan, the test an
 and toasts, since a finding should stay beside its plot, and a notice until it's been read. "Service
 call" opens a dialog and not a menu, since it has reasons and a link to show. A report is lines of
 text and not a table, so that it reads the same when it's saved. The charts are plain SVG, as Stet's
-kit has no part for them.
+kit has no part for them, and the sliders are the browser's own, as Stet's has two thumbs.
