@@ -1,5 +1,5 @@
 import test_tabs { BrowserTab, css, open_tab, wait }
-import ./helpers { open_job, open_paused, shown, tile }
+import ./helpers { open_job, open_paused, shown, skip_hours, test_button, tile }
 import ./rules/jobs { job_a, job_b }
 import ./rules/places { Place }
 
@@ -17,7 +17,7 @@ test "the clock runs at two minutes a second, or ten when it's fast" {
 test "a paused clock moves only by a skip" {
   tab = open_paused()
   wait(5s)
-  tab.click("Skip an hour")
+  skip_hours(tab, 1)
   wait(5s)
   expect shown(tab, ".clock") == ["Day 1 12:00"]
   tab.click("Run")
@@ -66,7 +66,7 @@ fn read_guide(tab: BrowserTab, time: Duration) {
 
 test "opening the guide during a call pauses the clock, until the trainee starts it again" {
   tab = open_job(job_a())
-  tab.click(css("[data-movement=sweep]"))
+  tab.click(test_button(:sweep))
   read_guide(tab, 1m)
   wait(5s)
   expect shown(tab, ".clock, .progress") == ["Day 1 10:30", "Testing Reception: 10 min left."]
@@ -123,7 +123,7 @@ test "while the clock is stopped, no control moves the pressure or unbalances th
     "Exclude from the vote",
     "Fast",
     tile(:sales),
-    css("[data-movement=open_all]"),
+    test_button(:open_all),
     "Pause",
   ] {
     tab.click(control)

@@ -1,11 +1,9 @@
 // Opening a job's link, and what the trainee then finds.
 import test_tabs { BrowserTab, css, open_tab, wait }
-import ./helpers { link_to, open_job, shown, tile }
+import ./helpers { clock_and_fan, link_to, open_job, shown, test_button, tile }
 import ./rules/jobs { Job, job_a, job_b, job_c }
 
 with test_tabs
-
-fn clock_and_fan(tab: BrowserTab) -> List<Text> { shown(tab, ".clock, .fan .reading") }
 
 test "a job opens paused at 10:30, with Reception chosen and its deadline on show" {
   tab = open_job(job_a())
@@ -33,7 +31,7 @@ test "a sweep plots and lists its readings, and prints no finding" {
   expect tab.count(css(".fault, .severity")) == 0 and not tab.is_visible("Stick the damper")
   expect tab.attribute(css("[data-outlet=boardroom] .blade"), "transform") == "rotate(90)"
   expect shown(tab, ".readings li") == ["No readings yet."]
-  tab.click(css("[data-movement=sweep]"))
+  tab.click(test_button(:sweep))
   wait(5.1s)
   expect shown(tab, ".clock") == ["Day 1 10:40"] and tab.count(css(".finding")) == 0
   expect not tab.has_text(css("body"), "stuck")

@@ -1,6 +1,8 @@
 // An excluded room still shows its discomfort, in each place where the page shows a room.
-import test_tabs { BrowserTab, css, wait }
-import ./helpers { open_paused, opening_session, shown, tile }
+import test_tabs { BrowserTab, css }
+import ./helpers {
+  open_new_day, open_paused, opening_session, run_for, shown, skip_hours, stick, tile,
+}
 import ./rules/floor { Floor }
 import ./rules/places { Percent, Place }
 
@@ -27,13 +29,11 @@ const cases: List<(Place, Percent, Text)> = [
 fn exclude_faulty_rooms(tab: BrowserTab) -> Floor {
   var session = opening_session()
   for (place, opening, _) in cases {
-    tab.click(tile(place))
-    tab.click("Stick the damper")
-    tab.type("Stuck opening", "{opening}")
+    stick(tab, place, opening)
     session.set_fault(place, :stuck(opening))
   }
 
-  for _ in 0..2 { tab.click("Skip an hour") }
+  skip_hours(tab, 2)
   session.run(120)
   for place in Place.all {
     tab.click(tile(place))
@@ -41,9 +41,7 @@ fn exclude_faulty_rooms(tab: BrowserTab) -> Floor {
     session.set_excluded(place, true)
   }
 
-  tab.click("Run")
-  wait(2.6s)
-  tab.click("Pause")
+  run_for(tab, 5)
   session.run(5)
   session.floor
 }
@@ -80,15 +78,11 @@ fn is_word_in_the_clear(tab: BrowserTab, place: Place) -> Bool {
 }
 
 test "the headline names an excluded room that's only cold, or only warm" {
-  (opening, word) = each(("100", "Cold"), ("40", "Warm"))
-  tab = open_paused()
-  tab.click("Start over")
-  tab.click("Pause")
-  tab.click(tile(:sales))
-  tab.click("Exclude from the vote")
-  tab.click("Stick the damper")
-  tab.type("Stuck opening", opening)
-  for _ in 0..2 { tab.click("Skip an hour") }
+  (opening, word) = each((100, "Cold"), (40, "Warm"))
+  tab = open_new_day()
+  for target in [tile(:sales), "Exclude from the vote"] { tab.click(target) }
+  stick(tab, :sales, opening)
+  skip_hours(tab, 2)
   expect tab.texts(tile(:sales, ".temperature tspan")) == [word]
   expect shown(tab, ".headline > *") == [
     "Sales is uncomfortable",

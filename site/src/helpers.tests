@@ -2,13 +2,21 @@
 import test_tabs { BrowserTab, css, open_blank_tab, open_tab, wait }
 import ./rules/job_codes
 import ./rules/jobs { Job }
-import ./rules/places { Place }
+import ./rules/movements { Movement }
+import ./rules/places { Percent, Place }
 import ./rules/session { Session }
 
 // The page as it opens, at 11:00, with its clock stopped.
 pub fn open_paused() -> BrowserTab {
   tab = open_tab("/")
   tab.click("Pause")
+  tab
+}
+
+// A sound floor, paused at 8:00.
+pub fn open_new_day() -> BrowserTab {
+  tab = open_paused()
+  for button in ["Start over", "Pause"] { tab.click(button) }
   tab
 }
 
@@ -32,12 +40,33 @@ pub fn opening_session() -> Session { Session.with_fault(:boardroom, :stuck(25),
 
 pub fn tile(place: Place, part: Str = "") -> Text { css("[data-room={place.name}] {part}") }
 
+pub fn test_button(movement: Movement) -> Text { css("[data-movement={movement.name}]") }
+
 pub fn shown(tab: BrowserTab, selector: Str) -> List<Text> { tab.texts(css(selector)) }
+
+pub fn clock_and_fan(tab: BrowserTab) -> List<Text> { shown(tab, ".clock, .fan .reading") }
+
+pub fn skip_hours(tab: BrowserTab, hours: Int) {
+  for _ in 0..hours { tab.click("Skip an hour") }
+}
 
 // Runs a started clock at its normal speed for some minutes, and then pauses it.
 pub fn let_run(tab: BrowserTab, minutes: Int) {
   wait(500ms * minutes + 100ms)
   tab.click("Pause")
+}
+
+// The same, for a clock that's paused.
+pub fn run_for(tab: BrowserTab, minutes: Int) {
+  tab.click("Run")
+  let_run(tab, minutes)
+}
+
+// Sticks a room's damper, and leaves that room chosen.
+pub fn stick(tab: BrowserTab, place: Place, opening: Percent) {
+  tab.click(tile(place))
+  tab.click("Stick the damper")
+  tab.type("Stuck opening", "{opening}")
 }
 
 // Makes a whole repair, which leaves the clock paused 30 minutes later.

@@ -1,6 +1,6 @@
 // The keyboard never loses its place.
 import test_tabs { BrowserTab, css, wait }
-import ./helpers { open_job, open_paused, shown, tile }
+import ./helpers { clock_and_fan, open_job, open_paused, shown, test_button, tile }
 import ./rules/jobs { job_a }
 
 with test_tabs
@@ -14,7 +14,7 @@ fn is_unavailable(tab: BrowserTab, target: Str) -> Bool {
 }
 
 test "a test's button keeps the focus, and can't be pressed again until the test ends" {
-  sweep = css("[data-movement=sweep]")
+  sweep = test_button(:sweep)
   tab = open_paused()
   tab.focus(sweep)
   tab.press("enter")
@@ -32,10 +32,10 @@ test "a test's button keeps the focus, and can't be pressed again until the test
 }
 
 test "a press during a test doesn't start the clock, or count as another test" {
-  close = css("[data-movement=close]")
+  close = test_button(:close)
   tab = open_paused()
   tab.click("Mystery fault")
-  tab.click(css("[data-movement=sweep]"))
+  tab.click(test_button(:sweep))
   tab.click("Pause")
   tab.focus(close)
   for key in ["enter", "space"] { tab.press(key) }
@@ -79,7 +79,7 @@ test "the keys move the lowest pressure, which keeps the focus and lets the shor
   }
 
   for key in ["x", "h"] { tab.press(key) }
-  expect shown(tab, ".clock, .fan .reading") == ["Day 1 12:00", "290 Pa"]
+  expect clock_and_fan(tab) == ["Day 1 12:00", "290 Pa"]
   expect tab.is_focused("Lowest pressure")
 }
 

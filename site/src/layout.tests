@@ -1,7 +1,9 @@
 // Nothing in the suspects' table, the room's panel, the vote or a service call is cut off, and the
 // top bar's buttons stay put, from 320 pixels up.
 import test_tabs { BoundingBox, BrowserTab, css }
-import ./helpers { Device, open_job, open_paused, open_with, shown, tile }
+import ./helpers {
+  Device, open_job, open_new_day, open_paused, open_with, shown, skip_hours, stick, tile,
+}
 import ./rules/jobs { job_b }
 import ./rules/places { Place }
 
@@ -26,17 +28,11 @@ fn table_fits(tab: BrowserTab) -> Bool { fits(tab, ".suspects", "table, th, td")
 
 fn controls_fit(tab: BrowserTab) -> Bool { fits(tab, ".room-panel", "button, input, label, dl") }
 
-fn stick(tab: BrowserTab, place: Place, opening: Int) {
-  tab.click(tile(place))
-  tab.click("Stick the damper")
-  tab.type("Stuck opening", "{opening}")
-}
-
 test "a small phone shows the whole of a warm room's row, with or without its vote" {
   tab = open_paused()
   tab.resize(each(320, 360), 800)
   stick(tab, :support, 30)
-  tab.click("Skip an hour")
+  skip_hours(tab, 1)
   row = ".suspects tbody tr:nth-child(2) > *"
   expect shown(tab, row) == ["2. Support", "90", "25.5° Warm", "1,012 Wh"]
   expect table_fits(tab)
@@ -72,7 +68,7 @@ test "the widest rows fit at every width" {
     stick(tab, place, opening)
   }
 
-  for _ in 0..2 { tab.click("Skip an hour") }
+  skip_hours(tab, 2)
   for place in [Place.boardroom, Place.print_room] {
     tab.click(tile(place))
     tab.click("Exclude from the vote")
@@ -97,7 +93,7 @@ test "the room's controls fit at every width, with long prices or a wrong call" 
   } else {
     // The fan is about to climb again, so a test that silences the room saves a lot.
     tab.click("Exclude from the vote")
-    for _ in 0..2 { tab.click("Skip an hour") }
+    skip_hours(tab, 2)
     tab.click("Exclude from the vote")
     expect shown(tab, ".price") == ["saves 122 Wh", "costs 0 Wh", "saves 100 Wh", "costs 12 Wh"]
   }
@@ -112,10 +108,9 @@ fn vote_fits(tab: BrowserTab) -> Bool {
 
 test "the vote's sliders fit at every width, with room for each step" {
   set_time_limit(180s)
-  tab = open_paused()
-  for button in ["Start over", "Pause"] { tab.click(button) }
+  tab = open_new_day()
   tab.type("Lowest pressure", "300")
-  tab.click("Skip an hour")
+  skip_hours(tab, 1)
   expect shown(tab, ".headline h2") == ["The lowest pressure is holding the fan up"]
   expect widths_that_fail(tab, () => {
     vote_fits(tab) and not tab.overflows_horizontally(css("html, .headline h2"))
@@ -123,9 +118,8 @@ test "the vote's sliders fit at every width, with room for each step" {
 }
 
 test "the lowest pressure's slider stays in its place as it's moved" {
-  tab = open_paused()
+  tab = open_new_day()
   tab.resize(each(320, 1440), 2400)
-  for button in ["Start over", "Pause"] { tab.click(button) }
   place = tab.bounding_box("Lowest pressure")
   for lowest in ["100", "220", "300"] {
     tab.type("Lowest pressure", lowest)
@@ -170,7 +164,7 @@ test "a call's controls fit at every width, during a repair and after it" {
   tab.click(tile(:print_room))
   tab.click("Replace the duct")
   tab.click("Pause")
-  if each(false, true) { tab.click("Skip an hour") }
+  if each(false, true) { skip_hours(tab, 1) }
   expect widths_that_fail(tab, () => {
     fits(tab, ".room-panel", "button, input, label, dl, .news p")
       and fits(tab, ".call-bar", "p, button")

@@ -1,6 +1,8 @@
 // Turning the fan's lowest pressure up and down, and what the page then shows.
 import test_tabs { BrowserTab, css, open_tab, wait }
-import ./helpers { let_run, open_paused, repair, shown, tile }
+import ./helpers {
+  clock_and_fan, open_new_day, open_paused, repair, run_for, shown, skip_hours, stick, test_button,
+}
 
 with test_tabs
 
@@ -11,26 +13,11 @@ const advice = "Turn the lowest pressure down, so that the controller can go on 
 // The slider's own value, and the one that's shown beside it.
 fn setting(tab: BrowserTab) -> List<Text> { [tab.value(slider)] + shown(tab, ".lowest") }
 
-fn clock_and_fan(tab: BrowserTab) -> List<Text> { shown(tab, ".clock, .fan .reading") }
-
 fn vote(tab: BrowserTab) -> Text { shown(tab, ".vote .outcome").join("") }
 
 fn headline(tab: BrowserTab) -> Text { shown(tab, ".headline h2").join("") }
 
 fn wasted(tab: BrowserTab) -> Text { shown(tab, ".figures dd")[2] }
-
-fn run_for(tab: BrowserTab, minutes: Int) {
-  tab.click("Run")
-  let_run(tab, minutes)
-}
-
-// A sound floor, paused at 8:00.
-fn new_day(lowest: Int) -> BrowserTab {
-  tab = open_tab("/")
-  for button in ["Start over", "Pause"] { tab.click(button) }
-  tab.type(slider, "{lowest}")
-  tab
-}
 
 test "the slider begins at 60 Pa, and goes up to 300 in tens" {
   tab = open_paused()
@@ -75,31 +62,32 @@ test "trimming stops on the setting, and goes on once that's turned down" {
 }
 
 test "a high setting wastes energy on a sound floor, and a faulty room can still drive the fan" {
-  tab = new_day(200)
-  tab.click("Skip an hour")
+  tab = open_new_day()
+  tab.type(slider, "200")
+  skip_hours(tab, 1)
   expect clock_and_fan(tab) == ["Day 1 9:00", "200 Pa"]
   expect shown(tab, ".figures dd")[..3] == ["675 W", "sound floor 503 W", "127 Wh"]
   expect headline(tab) == held_up
-  tab.click(tile(:boardroom))
-  tab.click("Stick the damper")
-  tab.type("Stuck opening", "25")
-  tab.click("Skip an hour")
+  stick(tab, :boardroom, 25)
+  skip_hours(tab, 1)
   expect clock_and_fan(tab) == ["Day 1 10:00", "400 Pa"]
   expect headline(tab) == "Boardroom is driving the fan"
 }
 
 test "a lower setting wastes little, and one that the fan never reaches wastes nothing" {
   (lowest, pressure, waste) = each((160, "160 Pa", "46 Wh"), (100, "133 Pa", "0 Wh"))
-  tab = new_day(lowest)
-  tab.click("Skip an hour")
+  tab = open_new_day()
+  tab.type(slider, "{lowest}")
+  skip_hours(tab, 1)
   expect clock_and_fan(tab) == ["Day 1 9:00", pressure] and wasted(tab) == waste
   expect headline(tab) == "Every room is comfortable"
 }
 
 test "a setting above the pressure holds it where it is, and doesn't raise it" {
-  tab = new_day(300)
+  tab = open_new_day()
+  tab.type(slider, "300")
   expect clock_and_fan(tab) == ["Day 1 8:00", "220 Pa"]
-  tab.click("Skip an hour")
+  skip_hours(tab, 1)
   expect clock_and_fan(tab) == ["Day 1 9:00", "220 Pa"]
   expect vote(tab) == "The fan is below its lowest pressure." and headline(tab) == held_up
   tab.type(slider, "220")
@@ -109,7 +97,7 @@ test "a setting above the pressure holds it where it is, and doesn't raise it" {
 test "the slider moves while the clock runs, during a test and during a mystery" {
   tab = open_tab("/")
   if each(false, true) { tab.click("Mystery fault") }
-  tab.click(css("[data-movement=sweep]"))
+  tab.click(test_button(:sweep))
   wait(1.1s)
   tab.type(slider, "180")
   wait(1s)
@@ -122,7 +110,7 @@ test "in a mystery the advice to turn the setting down follows the usual instruc
   [instructions] = shown(tab, ".headline p") else panic("the headline should have one paragraph")
   tab.type(slider, "300")
   tab.type("Requests to ignore", "8")
-  tab.click("Skip an hour")
+  skip_hours(tab, 1)
   expect shown(tab, ".headline > *") == [held_up, "{instructions} {advice}"]
 }
 

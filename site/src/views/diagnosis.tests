@@ -1,5 +1,5 @@
 import test_tabs { BrowserTab, css, wait }
-import ../helpers { open_paused, shown }
+import ../helpers { open_paused, shown, test_button }
 
 with test_tabs
 
@@ -7,7 +7,7 @@ fn choose_top_suspect(tab: BrowserTab) { tab.click(css(".suspects tbody tr:first
 
 // Sweeps the chosen room, and returns the cause that the finding points to.
 fn sweep(tab: BrowserTab) -> Str {
-  tab.click(css("[data-movement=sweep]"))
+  tab.click(test_button(:sweep))
   wait(5.1s)
   match shown(tab, ".finding strong")[0] {
     "The damper is stuck." => "Stuck damper"
@@ -39,7 +39,7 @@ test "the ranking and a sweep solve a mystery of each kind, and the plan gives n
 
 test "the debrief counts only this mystery's time, mistakes and tests" {
   tab = open_paused()
-  tab.click(css("[data-movement=open_all]"))
+  tab.click(test_button(:open_all))
   tab.click("Mystery fault")
   choose_top_suspect(tab)
   price = shown(tab, "[data-movement=sweep] .price")[0].replace("saves ", "-").replace("costs ", "")
@@ -80,7 +80,7 @@ test "starting over drops the mystery, the running test and the settings" {
   tab.click("Mystery fault")
   tab.click("Exclude from the vote")
   tab.type("Requests to ignore", "5")
-  tab.click(css("[data-movement=sweep]"))
+  tab.click(test_button(:sweep))
   tab.click("Start over")
   expect shown(tab, ".clock") == ["Day 1 8:00"] and tab.value("Requests to ignore") == "1"
   expect tab.count(css(".no-vote, .under-way, .fault")) == 0 and tab.is_visible("Break this room")

@@ -1,5 +1,5 @@
 import test_tabs { BrowserTab, css, open_tab, wait }
-import ../helpers { link_to, open_job, open_paused, shown, tile }
+import ../helpers { link_to, open_job, open_paused, shown, skip_hours, tile }
 import ../rules/jobs { job_a, job_b, job_c }
 import ../rules/places { Place }
 
@@ -77,7 +77,7 @@ test "a drawn job replaces a mystery, and a reload begins that same job again" {
   expect shown(tab, ".clock, .room-panel h2") == ["Day 1 10:30", "Reception"]
   expect tab.count(css(".no-vote")) == 1 and tab.count(css(".fault, dialog")) == 0
   arrival = tab.screen()
-  tab.click("Skip an hour")
+  skip_hours(tab, 1)
   tab.reload()
   expect tab.screen() == arrival
   tab.click("Sign off")

@@ -1,5 +1,7 @@
 import test_tabs { BrowserTab, css, wait }
-import ../helpers { let_run, open_job, repair, shown, tile }
+import ../helpers {
+  clock_and_fan, let_run, open_job, repair, run_for, shown, skip_hours, test_button, tile,
+}
 import ../rules/jobs { Job, job_a }
 
 with test_tabs
@@ -9,7 +11,7 @@ test "halfway through a repair, the right one and a wrong one show the same figu
   tab.click(tile(:boardroom))
   tab.click(each("Free the damper", "Replace the duct"))
   let_run(tab, 15)
-  expect shown(tab, ".clock, .fan .reading") == ["Day 1 10:45", "344 Pa"]
+  expect clock_and_fan(tab) == ["Day 1 10:45", "344 Pa"]
   expect shown(tab, ".room-panel .value") == ["67 L/s", "25%", "0"]
   expect shown(tab, ".suspects tbody tr:first-child :is(button, strong)")
     == ["1. Boardroom", "1,015 Wh"]
@@ -19,11 +21,11 @@ test "halfway through a repair, the right one and a wrong one show the same figu
 
 test "tests, other repairs and Sign off do nothing during a repair or a test" {
   tab = open_job(job_a())
-  tab.click(each("Free the damper", css("[data-movement=sweep]")))
+  tab.click(each("Free the damper", test_button(:sweep)))
   let_run(tab, 2)
   tab.click(tile(each(Place.reception, Place.boardroom)))
   before = tab.screen()
-  for button in ["Free the damper", "Remove a heater", css("[data-movement=close]"), "Sign off"] {
+  for button in ["Free the damper", "Remove a heater", test_button(:close), "Sign off"] {
     expect tab.is_disabled(button)
     tab.press_in(button, "enter")
     expect tab.screen() == before
@@ -33,21 +35,21 @@ test "tests, other repairs and Sign off do nothing during a repair or a test" {
 test "a finished repair says only that, and clears the room's readings, needless or not" {
   tab = open_job(job_a())
   tab.click(tile(:boardroom))
-  tab.click(css("[data-movement=open]"))
+  tab.click(test_button(:open))
   let_run(tab, 5)
   expect tab.count(css(".response circle")) == 1
   repair(tab, :boardroom, each(Kind.all.map(words.repair)))
   expect shown(tab, ".repairs p") == ["Each takes 30 minutes.", "Work finished"]
   expect tab.count(css(".response circle, .under-way")) == 0
-  tab.click(css("[data-movement=open]"))
+  tab.click(test_button(:open))
   expect not tab.is_visible("Work finished")
 }
 
 test "a repair that's dropped at 14:30 isn't called finished, and one that ends just then is" {
   minute = each(0, 1)
   tab = open_job(job_a())
-  for button in ["Skip an hour", "Skip an hour", "Skip an hour", "Run"] { tab.click(button) }
-  let_run(tab, 30 + minute)
+  skip_hours(tab, 3)
+  run_for(tab, 30 + minute)
   for button in [tile(:boardroom), "Free the damper", "Skip an hour"] { tab.click(button) }
   report = shown(tab, ".report li")
   is_fault_left = report.any(line => line.contains("A fault is left"))

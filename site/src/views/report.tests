@@ -1,5 +1,5 @@
 import test_tabs { BrowserTab, css, wait }
-import ../helpers { let_run, open_job, repair, shown, tile }
+import ../helpers { clock_and_fan, open_job, repair, run_for, shown, skip_hours, test_button, tile }
 import ../rules/jobs { Job, job_a, job_b, job_c }
 
 with test_tabs
@@ -16,21 +16,12 @@ fn unmet(tab: BrowserTab) -> List<Int> {
   conditions(tab).filter_map(line => line.words().list()[1].to_int())
 }
 
-fn skip(tab: BrowserTab, hours: Int) {
-  for _ in 0..hours { tab.click("Skip an hour") }
-}
-
-fn wait_half_an_hour(tab: BrowserTab) {
-  tab.click("Run")
-  let_run(tab, 30)
-}
-
 // Frees Boardroom's damper at 10:30, and pauses at 11:30.
 fn after_freeing_boardroom(tab: BrowserTab) -> BrowserTab {
   tab.click(tile(:boardroom))
   tab.click("Free the damper")
   tab.click("Pause")
-  skip(tab, 1)
+  skip_hours(tab, 1)
   tab
 }
 
@@ -48,7 +39,7 @@ test "signing off straight after the right repair is too soon" {
 test "an hour later it passes, and the saved text says the same" {
   tab = open_job(job_a())
   repair(tab, :boardroom, "Free the damper")
-  skip(tab, 1)
+  skip_hours(tab, 1)
   tab.click("Sign off")
   expect verdict(tab) == "Passed"
   expect shown(tab, ".report li") == [
@@ -72,9 +63,9 @@ test "a needless repair eases the fan for a while, and fails the call" {
   repair(tab, :boardroom, "Replace the duct")
   expect tab.is_visible("Work finished")
     and shown(tab, ".headline h2") == ["The fan is easing down"]
-  wait_half_an_hour(tab)
+  run_for(tab, 30)
   expect shown(tab, ".headline h2, .fan .reading") == ["Boardroom is driving the fan", "400 Pa"]
-  skip(after_freeing_boardroom(tab), 1)
+  skip_hours(after_freeing_boardroom(tab), 1)
   tab.click("Sign off")
   expect conditions(tab) == ["Condition 2 is unmet. A repair was needless in: Boardroom."]
   expect totals(tab)[0] == "180 minutes taken, from 10:30 to 13:30."
@@ -86,7 +77,7 @@ test "a needless repair eases the fan for a while, and fails the call" {
 
 test "a fault behind an exclusion fails the call, and is on show once the report closes" {
   tab = after_freeing_boardroom(open_job(job_b()))
-  skip(tab, 1)
+  skip_hours(tab, 1)
   tab.click("Run")
   tab.click("Sign off")
   expect conditions(tab) == [
@@ -98,7 +89,7 @@ test "a fault behind an exclusion fails the call, and is on show once the report
   wait(2s)
   if each(false, true) { tab.press("escape") } else { tab.click("Back to the floor") }
   wait(2s)
-  expect shown(tab, ".clock, .fan .reading") == ["Day 1 12:30", "131 Pa"] and tab.is_visible("Run")
+  expect clock_and_fan(tab) == ["Day 1 12:30", "131 Pa"] and tab.is_visible("Run")
   expect tab.attribute(css(".fault"), "data-fault") == "crushed"
   expect tab.count(tile(:support, ".fault")) == 1 and tab.count(css(".call-bar, .report")) == 0
   expect tab.is_visible("Break this room") and tab.address() == "/"
@@ -110,7 +101,7 @@ test "undoing the exclusion and repairing both faults passes" {
   tab.click("Exclude from the vote")
   after_freeing_boardroom(tab).click(tile(:support))
   tab.click("Replace the duct")
-  skip(tab, 2)
+  skip_hours(tab, 2)
   tab.click("Sign off")
   expect verdict(tab) == "Passed"
   expect totals(tab) == ["180 minutes taken, from 10:30 to 13:30.", "977 Wh wasted since 10:30."]
@@ -118,7 +109,7 @@ test "undoing the exclusion and repairing both faults passes" {
 
 test "ignoring four requests saves energy, and fails the call" {
   tab = after_freeing_boardroom(open_job(job_c()))
-  skip(tab, 1)
+  skip_hours(tab, 1)
   tab.click("Sign off")
   expect conditions(tab) == ["Condition 4 is unmet. 4 requests are ignored, and at most 1 may be."]
   expect totals(tab)[1] == "131 Wh saved since 10:30."
@@ -127,20 +118,19 @@ test "ignoring four requests saves energy, and fails the call" {
 test "the call ends by itself at 14:30, within a skipped hour or at Fast" {
   (minute, is_fast) = (each(0, 1), each(false, true))
   tab = open_job(job_a())
-  skip(tab, 3)
-  tab.click("Run")
-  let_run(tab, 30 + minute)
+  skip_hours(tab, 3)
+  run_for(tab, 30 + minute)
   tab.click(tile(:boardroom))
   tab.click("Free the damper")
-  if is_fast { tab.click("Fast") } else { skip(tab, 1) }
+  if is_fast { tab.click("Fast") } else { skip_hours(tab, 1) }
   wait(10s)
   expect totals(tab)[0] == "240 minutes taken, from 10:30 to 14:30."
   expect unmet(tab) == if minute == 0 { [5, 6][..] } else { [1, 5, 6][..] }
 
   // Unfinished work doesn't go on behind the ordinary page.
   tab.click("Back to the floor")
-  expect shown(tab, ".clock") == ["Day 1 14:30"] and tab.is_enabled(css("[data-movement=close]"))
-  skip(tab, 1)
+  expect shown(tab, ".clock") == ["Day 1 14:30"] and tab.is_enabled(test_button(:close))
+  skip_hours(tab, 1)
   expect tab.count(css(".fault")) == minute
 }
 
@@ -157,12 +147,12 @@ test "the same actions at the same minutes give the same report, however the clo
     tab = open_job(job_b())
     for key in ["x", "h"] { tab.press(key) }
     tab.type("Requests to ignore", "2")
-    tab.click(css("[data-movement=sweep]"))
+    tab.click(test_button(:sweep))
     if is_fast {
       tab.click("Fast")
       wait(6.1s)
     } else {
-      skip(tab, 1)
+      skip_hours(tab, 1)
     }
 
     tab.click("Sign off")

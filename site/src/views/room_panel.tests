@@ -1,5 +1,5 @@
 import test_tabs { css }
-import ../helpers { open_paused, shown, tile }
+import ../helpers { open_paused, shown, skip_hours, tile }
 
 with test_tabs
 
@@ -16,7 +16,7 @@ test "the panel shows the chosen room" {
 test "an excluded room still shows its discomfort, and still gets air" {
   tab = open_paused()
   tab.click("Exclude from the vote")
-  tab.click("Skip an hour")
+  skip_hours(tab, 1)
 
   // Sixty trims of 4 Pa take 400 Pa to 160.
   expect shown(tab, ".fan .reading") == ["160 Pa"]
@@ -34,7 +34,7 @@ test "the switch belongs to the room, and can be turned off again" {
   expect not tab.is_checked("Exclude from the vote")
   tab.click(tile(:boardroom))
   tab.click("Exclude from the vote")
-  tab.click("Skip an hour")
+  skip_hours(tab, 1)
   expect shown(tab, ".fan .reading") == ["400 Pa"] and shown(tab, ".no-vote") == []
 }
 

@@ -1,5 +1,7 @@
 import test_tabs { BrowserTab, css, wait }
-import ../helpers { let_run, open_paused, opening_session, shown, tile }
+import ../helpers {
+  open_new_day, open_paused, opening_session, run_for, shown, skip_hours, stick, tile,
+}
 
 with test_tabs
 
@@ -8,11 +10,11 @@ test "the headline follows a fault from its vote to its repair" {
   expect shown(tab, ".headline h2") == ["Boardroom is driving the fan"]
   tab.click("Exclude from the vote")
   expect shown(tab, ".headline h2") == ["The fan is easing down"]
-  tab.click("Skip an hour")
+  skip_hours(tab, 1)
   expect shown(tab, ".headline h2") == ["Boardroom is uncomfortable"]
   tab.click("Repair")
   tab.click("Exclude from the vote")
-  for _ in 0..2 { tab.click("Skip an hour") }
+  skip_hours(tab, 2)
   expect shown(tab, ".headline h2") == ["Every room is comfortable"]
 }
 
@@ -37,7 +39,7 @@ test "a floor that uses less than its twin has saved energy" {
   expect shown(tab, ".figures dt")[1] == "Wasted so far"
   tab.click("Start over")
   tab.type("Requests to ignore", "8")
-  tab.click("Skip an hour")
+  skip_hours(tab, 1)
   expect shown(tab, ".figures dt")[1] == "Saved so far"
 }
 
@@ -88,10 +90,8 @@ test "easing a fault isn't a repair, and nor is changing its kind" {
 
 test "a repaired room is named while it still helps to win the vote" {
   tab = open_paused()
-  tab.click(tile(:support))
-  tab.click("Stick the damper")
-  tab.type("Stuck opening", "30")
-  tab.click("Skip an hour")
+  stick(tab, :support, 30)
+  skip_hours(tab, 1)
   tab.click(tile(:boardroom))
   tab.click("Repair")
   expect shown(tab, ".tally") == ["4 requests, ignoring 1"]
@@ -104,8 +104,8 @@ test "a repaired room is named while it still helps to win the vote" {
 
 // A new day, paused at 8:00, with a heater that only just drives the fan.
 fn with_mild_heater() -> BrowserTab {
-  tab = open_paused()
-  for button in ["Start over", "Pause", tile(:support), "Add a heater"] { tab.click(button) }
+  tab = open_new_day()
+  for button in [tile(:support), "Add a heater"] { tab.click(button) }
   tab.type("Heater power", "1000")
   tab
 }
@@ -128,7 +128,6 @@ test "a mild fault's room stops being named as soon as it's excluded or repaired
   tab = with_mild_heater()
   for button in ["Skip an hour", each("Exclude from the vote", "Repair")] { tab.click(button) }
   expect shown(tab, ".headline h2, .fan .reading") == ["The fan is easing down", "179 Pa"]
-  tab.click("Run")
-  let_run(tab, 1)
+  run_for(tab, 1)
   expect shown(tab, ".headline h2, .fan .reading") == ["Every room is comfortable", "175 Pa"]
 }

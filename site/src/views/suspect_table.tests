@@ -1,5 +1,5 @@
 import test_tabs { BrowserTab, css }
-import ../helpers { open_paused, opening_session, shown, tile }
+import ../helpers { open_new_day, open_paused, opening_session, shown, skip_hours, stick, tile }
 
 with test_tabs
 
@@ -19,7 +19,7 @@ test "a milder fault ranks second, at a cost of its own, and its row chooses the
   tab.click(tile(:library))
   tab.click("Add a heater")
   tab.click(tile(:legal))
-  tab.click("Skip an hour")
+  skip_hours(tab, 1)
   expect shown(tab, names)[..2] == ["1. Boardroom", "2. Library"]
 
   var session = opening_session()
@@ -44,7 +44,7 @@ test "two rooms that only outvote the ignored number together each cost what exc
   tab.click(tile(:sales))
   tab.click("Stick the damper")
   tab.type("Requests to ignore", "3")
-  tab.click("Skip an hour")
+  skip_hours(tab, 1)
   expect shown(tab, ".headline h2") == ["Boardroom and Sales are driving the fan"]
 
   var voting = opening_session()
@@ -65,8 +65,7 @@ fn price_of(tab: BrowserTab, title: Str) -> Text {
 }
 
 test "a sound room that helps a faulty one to win the vote costs less than the faulty one" {
-  tab = open_paused()
-  for button in ["Start over", "Pause"] { tab.click(button) }
+  tab = open_new_day()
   tab.type("Requests to ignore", "2")
   for button in [tile(:accounts), "Add a heater", "Skip an hour"] { tab.click(button) }
   expect ["Accounts", "Classroom", "Reception", "Boardroom"].map(title => price_of(tab, title))
@@ -81,13 +80,9 @@ test "beside a room that holds the fan at its highest, only a faulty room's vote
 }
 
 test "a cold room is listed at its true rank, until it's comfortable again" {
-  tab = open_paused()
-  tab.click("Start over")
-  tab.click("Pause")
-  tab.click(tile(:print_room))
-  tab.click("Stick the damper")
-  tab.type("Stuck opening", "100")
-  for _ in 0..3 { tab.click("Skip an hour") }
+  tab = open_new_day()
+  stick(tab, :print_room, 100)
+  skip_hours(tab, 3)
   expect shown(tab, ".headline h2") == ["Print room is uncomfortable"]
   expect shown(tab, names) == [
     "1. Classroom",
@@ -103,6 +98,6 @@ test "a cold room is listed at its true rank, until it's comfortable again" {
 
   tab.click("Repair")
   expect shown(tab, names).has("12. Print room")
-  tab.click("Skip an hour")
+  skip_hours(tab, 1)
   expect shown(tab, names).size == 6 and not tab.has_text(css(".suspects tbody"), "Print room")
 }

@@ -1,9 +1,7 @@
 import test_tabs { css, wait }
-import ../helpers { open_paused, opening_session, shown, tile }
+import ../helpers { open_paused, opening_session, shown, skip_hours, test_button, tile }
 
 with test_tabs
-
-fn button(movement: Movement) -> Text { css("[data-movement={movement.name}]") }
 
 test "each movement shows its own price, for the chosen room" {
   tab = open_paused()
@@ -16,12 +14,12 @@ test "each movement shows its own price, for the chosen room" {
 test "a sweep starts the clock, and draws a flat line for a stuck damper" {
   tab = open_paused()
   expect shown(tab, ".finding strong") == ["Not tested yet."]
-  tab.click(button(:sweep))
+  tab.click(test_button(:sweep))
   wait(0.6s)
   expect shown(tab, ".progress") == ["Testing Boardroom: 9 min left."]
-  expect tab.is_disabled(button(:close)) and shown(tab, ".price") == ["saves 8 Wh"]
+  expect tab.is_disabled(test_button(:close)) and shown(tab, ".price") == ["saves 8 Wh"]
   wait(4.5s)
-  expect tab.is_enabled(button(:close))
+  expect tab.is_enabled(test_button(:close))
   expect shown(tab, ".finding strong") == ["The damper is stuck."]
 
   // A blade at 25% lets 23% of the air through, which is 0.638 of the way down from 100% to 10%.
@@ -31,9 +29,9 @@ test "a sweep starts the clock, and draws a flat line for a stuck damper" {
 
 test "a test stays with its room when another is chosen" {
   tab = open_paused()
-  tab.click(button(:open))
+  tab.click(test_button(:open))
   tab.click(tile(:legal))
-  tab.click("Skip an hour")
+  skip_hours(tab, 1)
   expect shown(tab, ".finding strong") == ["Not tested yet."]
   tab.click(tile(:boardroom))
   expect shown(tab, ".finding strong") == ["Too little air."]
@@ -45,7 +43,7 @@ test "closing an excluded room's damper stops at its minimum" {
   tab = open_paused()
   tab.click(tile(:sales))
   tab.click("Exclude from the vote")
-  tab.click(button(:close))
+  tab.click(test_button(:close))
   wait(1.1s)
   expect tab.texts(tile(:sales, ".command")) == ["20%"]
 }
@@ -53,8 +51,8 @@ test "closing an excluded room's damper stops at its minimum" {
 test "a sound room's readings lie on the line" {
   tab = open_paused()
   tab.click("Repair")
-  tab.click(button(:sweep))
-  tab.click("Skip an hour")
+  tab.click(test_button(:sweep))
+  skip_hours(tab, 1)
   line = tab.attribute(css(".response .reference"), "points") else ""
   measured = tab.attribute(css(".measured"), "points") else ""
   expect measured.words().list().count(point => line.words().list().has(point)) == 9

@@ -1,5 +1,5 @@
 import test_tabs { BrowserTab, css }
-import ../helpers { open_paused, opening_session, shown }
+import ../helpers { open_paused, opening_session, shown, skip_hours }
 import ../rules/controller { Ballot }
 
 fn drawn(tab: BrowserTab, line: Str) -> List<Text> {
@@ -33,7 +33,7 @@ test "each line is drawn from its own floor's pressure" with test_tabs {
 
 test "the chart scrolls once it has four hours" with test_tabs {
   tab = open_paused()
-  for _ in 0..3 { tab.click("Skip an hour") }
+  skip_hours(tab, 3)
   expect shown(tab, ".hour") == ["10:00", "11:00", "12:00", "13:00", "14:00"]
   expect tab.attribute(css(".hour", text: "11:00"), "x") == "25%"
   expect tab.attribute(css("[data-lane=boardroom] .spell:last-child"), "d") == "M0 0H240"

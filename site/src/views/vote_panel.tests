@@ -1,5 +1,5 @@
 import test_tabs { css, wait }
-import ../helpers { open_paused, shown, tile }
+import ../helpers { open_paused, shown, skip_hours, tile }
 import ../rules/places { Place }
 
 with test_tabs
@@ -35,7 +35,7 @@ test "with every room excluded, the fan falls to its lowest however much they as
   }
 
   tab.type("Requests to ignore", "0")
-  for _ in 0..2 { tab.click("Skip an hour") }
+  skip_hours(tab, 2)
   expect tab.count(css(".request")) > 12 and shown(tab, ".fan .reading") == ["60 Pa"]
   expect shown(tab, ".vote p") == ["0 requests, ignoring 0", "The fan is at its lowest pressure."]
 }
