@@ -75,3 +75,17 @@ pub fn repair(tab: BrowserTab, place: Place, label: Str) {
   tab.click(label)
   let_run(tab, 30)
 }
+
+// A panel changes its layout by its own width, which rises and falls as the page's columns come and
+// go. So a cut can hide in a narrow band of widths, even on a laptop.
+pub fn widths_that_fail(tab: BrowserTab, holds: fn() -> Bool) -> List<Int> {
+  var failed = List<Int>()
+  var width = 320
+  while width <= 1600 {
+    tab.resize(width, 800)
+    if not holds() { failed.push(width) }
+    width += if width < 520 { 4 } else { 20 }
+  }
+
+  failed
+}

@@ -1,8 +1,8 @@
-// Nothing in the suspects' table, the room's panel, the vote or a service call is cut off, and the
-// top bar's buttons stay put, from 320 pixels up.
-import test_tabs { BoundingBox, BrowserTab, css }
+// Nothing in the suspects' table, the room's panel, the vote or a service call is cut off, from 320
+// pixels up.
+import test_tabs { BrowserTab, css }
 import ./helpers {
-  Device, open_job, open_new_day, open_paused, open_with, shown, skip_hours, stick, tile,
+  open_job, open_new_day, open_paused, shown, skip_hours, stick, tile, widths_that_fail,
 }
 import ./rules/jobs { job_b }
 import ./rules/places { Place }
@@ -45,20 +45,6 @@ test "a small phone keeps the test buttons within the room's panel" {
   tab = open_paused()
   tab.resize(320, 800)
   expect controls_fit(tab)
-}
-
-// A panel changes its layout by its own width, which rises and falls as the page's columns come and
-// go. So a cut can hide in a narrow band of widths, even on a laptop.
-fn widths_that_fail(tab: BrowserTab, holds: fn() -> Bool) -> List<Int> {
-  var failed = List<Int>()
-  var width = 320
-  while width <= 1600 {
-    tab.resize(width, 800)
-    if not holds() { failed.push(width) }
-    width += if width < 520 { 4 } else { 20 }
-  }
-
-  failed
 }
 
 test "the widest rows fit at every width" {
@@ -125,37 +111,6 @@ test "the lowest pressure's slider stays in its place as it's moved" {
     tab.type("Lowest pressure", lowest)
     expect tab.bounding_box("Lowest pressure") == place
   }
-}
-
-test "a small phone keeps the ways to begin again on one row" {
-  tab = open_paused()
-  tab.resize(each(320, 375), 800)
-  boxes = tab.bounding_boxes(css(".starts button"))
-  expect boxes.size == 4 and boxes.all(box => box.y == boxes[0].y)
-  expect not tab.overflows_horizontally(css("html, .starts button"))
-}
-
-test "the top bar's buttons are in the same places at every width, whatever the clock is doing" {
-  set_time_limit(360s)
-  tab = open_with(each(Device.all), 320, "/")
-  buttons = css(".console > header button")
-  tab.press_in("Start over", "enter")
-  expect shown(tab, ".clock, .pause") == ["Day 1 8:00", "Pause"]
-  var places = List<List<BoundingBox>>()
-  expect widths_that_fail(tab, () => {
-    places.push(tab.bounding_boxes(buttons))
-    not tab.overflows_horizontally(css("html, .pause"))
-  }) == []
-
-  // Everything in the bar that can change does, and the day and the hour each gain a digit.
-  tab.press_in("Fast", "enter")
-  tab.press("p")
-  for _ in 0..92 { tab.press("h") }
-  expect shown(tab, ".clock, .pause") == ["Day 10 10:00", "Run"]
-  expect widths_that_fail(tab, () => {
-    tab.bounding_boxes(buttons) == places.remove(0)
-      and not tab.overflows_horizontally(css("html, .clock, .pause"))
-  }) == []
 }
 
 test "a call's controls fit at every width, during a repair and after it" {

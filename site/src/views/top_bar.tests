@@ -1,5 +1,6 @@
+// From 320 pixels up, the top bar's buttons fit, and stay put whatever the clock does.
 import test_tabs { BoundingBox, BrowserTab, css }
-import ../helpers { Device, link_to, open_with, shown, tile }
+import ../helpers { Device, link_to, open_paused, open_with, shown, tile, widths_that_fail }
 import ../rules/jobs { job_a }
 
 with test_tabs
@@ -40,4 +41,33 @@ test "pausing moves no button at the widths where a row is nearly full" {
     expect tab.is_visible("Run") and buttons(tab) == running
     tab.press("p")
   }
+}
+
+test "a small phone keeps the ways to begin again on one row" {
+  tab = open_paused()
+  tab.resize(each(320, 375), 800)
+  boxes = tab.bounding_boxes(css(".starts button"))
+  expect boxes.size == 4 and boxes.all(box => box.y == boxes[0].y)
+  expect not tab.overflows_horizontally(css("html, .starts button"))
+}
+
+test "the top bar's buttons are in the same places at every width, whatever the clock is doing" {
+  set_time_limit(360s)
+  tab = open_with(each(Device.all), 320, "/")
+  tab.press_in("Start over", "enter")
+  expect shown(tab, ".clock, .pause") == ["Day 1 8:00", "Pause"]
+  var places = List<List<BoundingBox>>()
+  expect widths_that_fail(tab, () => {
+    places.push(buttons(tab))
+    not tab.overflows_horizontally(css("html, .pause"))
+  }) == []
+
+  // Everything in the bar that can change does, and the day and the hour each gain a digit.
+  tab.press_in("Fast", "enter")
+  tab.press("p")
+  for _ in 0..92 { tab.press("h") }
+  expect shown(tab, ".clock, .pause") == ["Day 10 10:00", "Run"]
+  expect widths_that_fail(tab, () => {
+    buttons(tab) == places.remove(0) and not tab.overflows_horizontally(css("html, .clock, .pause"))
+  }) == []
 }
