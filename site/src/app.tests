@@ -1,6 +1,6 @@
 import test_tabs { BrowserTab, css, open_tab, wait }
 import ./helpers { open_job, open_paused, shown, skip_hours, test_button, tile }
-import ./rules/jobs { job_a, job_b }
+import ./rules/jobs { stuck_boardroom, two_faults_one_excluded }
 import ./rules/places { Place }
 
 with test_tabs
@@ -65,7 +65,7 @@ fn read_guide(tab: BrowserTab, time: Duration) {
 }
 
 test "opening the guide during a call pauses the clock, until the trainee starts it again" {
-  tab = open_job(job_a())
+  tab = open_job(stuck_boardroom())
   tab.click(test_button(:sweep))
   read_guide(tab, 1m)
   wait(5s)
@@ -76,7 +76,7 @@ test "opening the guide during a call pauses the clock, until the trainee starts
 }
 
 test "the guide doesn't start a call's clock that was paused" {
-  tab = open_job(job_a())
+  tab = open_job(stuck_boardroom())
   read_guide(tab, 2s)
   wait(2s)
   expect shown(tab, ".clock") == ["Day 1 10:30"] and tab.is_visible("Run")
@@ -145,7 +145,7 @@ test "clicking at random never breaks the page" {
 
 test "clicking at random in a service call never shows a fault while it lasts" {
   set_time_limit(120s)
-  tab = open_job(job_b())
+  tab = open_job(two_faults_one_excluded())
   always(
     () => tab.count(css(".call-bar")) == 0 or tab.count(css(".fault, .finding, .severity")) == 0,
     () => tab.run_random_steps(40),

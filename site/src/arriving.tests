@@ -1,12 +1,12 @@
 // Opening a job's link, and what the trainee then finds.
 import test_tabs { BrowserTab, css, open_tab, wait }
 import ./helpers { clock_and_fan, link_to, open_job, shown, test_button, tile }
-import ./rules/jobs { Job, job_a, job_b, job_c }
+import ./rules/jobs { Job, stuck_and_ignoring_four, stuck_boardroom, two_faults_one_excluded }
 
 with test_tabs
 
 test "a job opens paused at 10:30, with Reception chosen and its deadline on show" {
-  tab = open_job(job_a())
+  tab = open_job(stuck_boardroom())
   wait(3s)
   expect clock_and_fan(tab) == ["Day 1 10:30", "400 Pa"] and tab.is_visible("Run")
   expect shown(tab, ".headline h2, .room-panel h2") == ["Boardroom is driving the fan", "Reception"]
@@ -16,7 +16,7 @@ test "a job opens paused at 10:30, with Reception chosen and its deadline on sho
 }
 
 test "a job's settings are in force, and the vote's controls still work" {
-  tab = open_job(job_c())
+  tab = open_job(stuck_and_ignoring_four())
   expect shown(tab, ".headline h2, .fan .reading") == ["Boardroom is uncomfortable", "133 Pa"]
   expect tab.value("Requests to ignore") == "4"
   tab.type("Requests to ignore", "2")
@@ -26,7 +26,7 @@ test "a job's settings are in force, and the vote's controls still work" {
 }
 
 test "a sweep plots and lists its readings, and prints no finding" {
-  tab = open_job(job_a())
+  tab = open_job(stuck_boardroom())
   tab.click(tile(:boardroom))
   expect tab.count(css(".fault, .severity")) == 0 and not tab.is_visible("Stick the damper")
   expect tab.attribute(css("[data-outlet=boardroom] .blade"), "transform") == "rotate(90)"
@@ -50,7 +50,7 @@ test "a sound job doesn't invite the trainee to break a room" {
 }
 
 test "reloading begins the job again" {
-  tab = open_job(job_b())
+  tab = open_job(two_faults_one_excluded())
   arrival = tab.screen()
   tab.click(tile(:support))
   for key in ["x", "h", "p"] { tab.press(key) }
@@ -60,7 +60,7 @@ test "reloading begins the job again" {
 }
 
 test "starting over or a mystery abandons a call, and a reload doesn't bring it back" {
-  tab = open_job(job_b())
+  tab = open_job(two_faults_one_excluded())
   tab.click(each("Start over", "Mystery fault"))
   expect tab.count(css(".call-bar, .no-vote, .readings")) == 0 and tab.address() == "/"
   expect shown(tab, ".finding strong") == ["Not tested yet."]

@@ -1,7 +1,7 @@
 // The keyboard never loses its place.
 import test_tabs { BrowserTab, css, wait }
 import ./helpers { clock_and_fan, open_job, open_paused, shown, test_button, tile }
-import ./rules/jobs { job_a }
+import ./rules/jobs { stuck_boardroom }
 
 with test_tabs
 
@@ -85,7 +85,7 @@ test "the keys move the lowest pressure, which keeps the focus and lets the shor
 
 test "in a call the lowest pressure keeps the focus, and no key or pointer moves it" {
   slider = "Lowest pressure"
-  tab = open_job(job_a())
+  tab = open_job(stuck_boardroom())
   tab.focus(slider)
   for key in ["right", "up", "end"] {
     tab.press(key)
@@ -102,7 +102,7 @@ test "in a call the lowest pressure keeps the focus, and no key or pointer moves
 }
 
 test "a call's repair button keeps the focus, during its work and after it" {
-  tab = open_job(job_a())
+  tab = open_job(stuck_boardroom())
   tab.press_in("Free the damper", "enter")
   wait(1.1s)
   tab.press("enter")
@@ -114,7 +114,7 @@ test "a call's repair button keeps the focus, during its work and after it" {
 }
 
 test "a key or a click that was meant for the page doesn't close a report that opens by itself" {
-  tab = open_job(job_a())
+  tab = open_job(stuck_boardroom())
   tab.focus("Skip an hour")
   for _ in 0..5 { tab.press("enter") }
   for key in ["space", "x", "h", "p"] { tab.press(key) }
@@ -127,7 +127,7 @@ test "a key or a click that was meant for the page doesn't close a report that o
 }
 
 test "a report that opens over another dialog gives the focus back to it" {
-  tab = open_job(job_a())
+  tab = open_job(stuck_boardroom())
   for key in ["h", "h", "h", "p"] { tab.press(key) }
   tab.click("Fast")
   tab.click("Service call")
@@ -144,7 +144,7 @@ type Screen = opening | mystery | debrief | jobs | call | report
 
 fn open_on(screen: Screen) -> BrowserTab {
   if screen is :call | :report {
-    tab = open_job(job_a())
+    tab = open_job(stuck_boardroom())
     if screen == :report { tab.click("Sign off") }
     return tab
   }

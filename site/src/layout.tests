@@ -4,7 +4,7 @@ import test_tabs { BrowserTab, css }
 import ./helpers {
   open_job, open_new_day, open_paused, shown, skip_hours, stick, tile, widths_that_fail,
 }
-import ./rules/jobs { job_b }
+import ./rules/jobs { two_faults_one_excluded }
 import ./rules/places { Place }
 
 with test_tabs
@@ -115,7 +115,7 @@ test "the lowest pressure's slider stays in its place as it's moved" {
 
 test "a call's controls fit at every width, during a repair and after it" {
   set_time_limit(720s)
-  tab = open_job(job_b())
+  tab = open_job(two_faults_one_excluded())
   tab.click(tile(:print_room))
   tab.click("Replace the duct")
   tab.click("Pause")
@@ -138,7 +138,7 @@ fn dialog_fits(tab: BrowserTab, width: Int) -> Bool {
 
 test "a job's link, the guide and a report fit their dialogs" {
   width = each(320, 360, 480, 1280)
-  tab = open_job(job_b())
+  tab = open_job(two_faults_one_excluded())
   tab.resize(width, 700)
   tab.click("Sign off")
   expect dialog_fits(tab, width)

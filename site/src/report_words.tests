@@ -1,8 +1,8 @@
-import ./rules/jobs { job_b }
+import ./rules/jobs { two_faults_one_excluded }
 import ./rules/service { ServiceCall, at, run_until }
 
 test "a report words each unmet condition, and each thing that was done" {
-  var call = ServiceCall(job_b())
+  var call = ServiceCall(two_faults_one_excluded())
   for (minute, action) in [
     (at(10, 30), Action.move(:open_all, :reception)),
     (at(10, 32), Action.exclude(:support, false)),

@@ -1,7 +1,7 @@
 // A finger that scrolls the page from a slider, and one that drags its knob.
 import test_tabs { BrowserTab, css }
 import ./helpers { link_to, open_with, shown }
-import ./rules/jobs { job_a }
+import ./rules/jobs { stuck_boardroom }
 
 with test_tabs
 
@@ -17,7 +17,7 @@ fn swipe(tab: BrowserTab, slider: Str, share: F64, right: F64, down: F64) {
 }
 
 test "a swipe up from the middle of Requests to ignore scrolls, and leaves a call's vote alone" {
-  tab = open_with(:touch, 402, link_to(job_a()))
+  tab = open_with(:touch, 402, link_to(stuck_boardroom()))
   tab.hover(ignored)
   top = tab.bounding_box(ignored).y
   swipe(tab, ignored, 0.5, 0.0, -150.0)

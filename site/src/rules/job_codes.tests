@@ -1,4 +1,4 @@
-import ./jobs { job_a, job_b, job_c }
+import ./jobs { stuck_and_ignoring_four, stuck_boardroom, two_faults_one_excluded }
 
 test "a code reads back as its job" (job: Job) {
   expect parse(write(job)) == job and write(job).size == 24
@@ -57,7 +57,10 @@ test "no character of a code is kept for the settings, or for an empty place amo
 }
 
 // Links that have been handed out have to go on working.
-expect [job_a(), job_b(), job_c(), Job {}].map(job => write(job)) == [
-  "212941adcce8e08d10759fd7", "94f6772a6d2eee6bb51242db", "61d901bd4e9eef444022f684",
-  "4c48840a4c5e7bc0432afb08",
-]
+expect [stuck_boardroom(), two_faults_one_excluded(), stuck_and_ignoring_four(), Job {}].map(
+  job => write(job)
+)
+  == [
+    "212941adcce8e08d10759fd7", "94f6772a6d2eee6bb51242db", "61d901bd4e9eef444022f684",
+    "4c48840a4c5e7bc0432afb08",
+  ]

@@ -1,15 +1,15 @@
-// The ticket's three jobs. The first is the page's opening floor.
-pub fn job_a() -> Job {
+// Three jobs that many tests share. The first has the fault that the page opens on.
+pub fn stuck_boardroom() -> Job {
   Job { faults: Map.of([Place.boardroom], it => (it, Fault.stuck(25))) }
 }
 
-pub fn job_b() -> Job {
-  var faults = job_a().faults
+pub fn two_faults_one_excluded() -> Job {
+  var faults = stuck_boardroom().faults
   faults[:support] = :crushed(85)
   Job { faults, excluded: Set.of([Place.support]) }
 }
 
-pub fn job_c() -> Job { Job { ..job_a(), ignored: 4 } }
+pub fn stuck_and_ignoring_four() -> Job { Job { ..stuck_boardroom(), ignored: 4 } }
 
 fn drawn_jobs() -> List<Job> { List.filled_by(500, seed => Job.draw(seed)) }
 
@@ -46,14 +46,15 @@ test "the floor that a job opens on would be set as that same job" (job: Job) {
 }
 
 test "a job's faults and settings are in force from 9:00" {
-  history = Job { ..job_b(), ignored: 4 }.session().history
+  history = Job { ..two_faults_one_excluded(), ignored: 4 }.session().history
   expect history.size == 151
   expect history[..=60] == Job {}.session().history[..=60]
   expect history[61..].all(sample => sample.ignored == 4 and sample.excluded.has(:support))
-  expect job_a().session() == Session.with_fault(:boardroom, :stuck(25), 60, 90)
+  expect stuck_boardroom().session() == Session.with_fault(:boardroom, :stuck(25), 60, 90)
 }
 
-test "the ticket's jobs open at their own pressures" {
-  expect [job_a(), job_c(), Job {}].map(job => Int(job.session().floor.controller.pressure))
-    == [400, 133, 143]
+test "a job opens at the pressure that its faults and settings lead to" {
+  expect [stuck_boardroom(), stuck_and_ignoring_four(), Job {}].map(
+    job => Int(job.session().floor.controller.pressure)
+  ) == [400, 133, 143]
 }

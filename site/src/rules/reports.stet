@@ -44,7 +44,7 @@ pub data Report {
 
 pub fn Report.is_passed(self) -> Bool { @unmet.is_empty() }
 
-// The six conditions, in the ticket's words and numbers.
+// The six conditions, as the guide gives them. This uses none of the constants that it checks.
 spec fn holds(call: ServiceCall, condition: Int) -> Bool {
   floor = call.session.floor
   match condition {

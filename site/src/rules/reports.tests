@@ -1,7 +1,7 @@
 import ./controller { Ignored }
 import ./faults { Kind }
 import ./floor { Floor }
-import ./jobs { job_a, job_b, job_c }
+import ./jobs { stuck_and_ignoring_four, stuck_boardroom, two_faults_one_excluded }
 import ./movements { Movement }
 import ./service { Action, at, run_until }
 
@@ -23,22 +23,23 @@ fn played(job: Job, actions: [(Int, Action)], end: Int) -> Report {
 fn numbers(report: Report) -> List<Int> { report.unmet.map(condition_number) }
 
 test "the right repair passes only once the room and the fan have recovered" {
-  early = played(job_a(), [(at(10, 30), free_boardroom)], at(11, 0))
+  early = played(stuck_boardroom(), [(at(10, 30), free_boardroom)], at(11, 0))
   expect numbers(early) == [5, 6] and early.unmet[1] == :pressure(284, 149)
-  later = played(job_a(), [(at(10, 30), free_boardroom)], at(12, 0))
+  later = played(stuck_boardroom(), [(at(10, 30), free_boardroom)], at(12, 0))
   expect later.is_passed() and later.minutes == 90 and later.wasted_watt_hours == 405
 }
 
 test "a needless repair fails a call, even once the right one has been made" {
   actions = [(at(10, 30), Action.repair(:crushed, :boardroom)), (at(11, 30), free_boardroom)]
-  report = played(job_a(), actions, at(13, 30))
+  report = played(stuck_boardroom(), actions, at(13, 30))
   expect report.unmet == [:needless_repairs([:boardroom])]
   expect report.log.map(line => line.1) == [:needless, :done]
 }
 
 test "a workaround that's left in place fails a call" {
-  expect numbers(played(job_b(), [(at(10, 30), free_boardroom)], at(12, 30))) == [1, 3, 5]
-  report = played(job_c(), [(at(10, 30), free_boardroom)], at(12, 30))
+  expect numbers(played(two_faults_one_excluded(), [(at(10, 30), free_boardroom)], at(12, 30)))
+    == [1, 3, 5]
+  report = played(stuck_and_ignoring_four(), [(at(10, 30), free_boardroom)], at(12, 30))
   expect report.unmet == [:ignoring(4)] and report.wasted_watt_hours == -131
 }
 
@@ -70,7 +71,7 @@ test "a drawn job can be passed, with time to sweep each faulty room first" {
   expect Report(call).is_passed()
 }
 
-// The steps keep to the ticket's two rooms and a sound one, so that repairs are often right.
+// The steps keep to the jobs' two faulty rooms and a sound one, so that repairs are often right.
 const rooms: List<Place> = [:boardroom, :support, :legal]
 
 type Which = Int where 0 <= it <= 2
@@ -84,7 +85,9 @@ type Step =
   | ignore(Ignored)
   | sign_off
 
-fn some_job(which: Which) -> Job { [job_a(), job_b(), Job { ignored: 0 }][which] }
+fn some_job(which: Which) -> Job {
+  [stuck_boardroom(), two_faults_one_excluded(), Job { ignored: 0 }][which]
+}
 
 // Time passes in ticks of up to `tick` minutes, as it does at the page's speeds.
 fn report_after(job: Job, steps: [Step], tick: Int) -> Report {
@@ -110,7 +113,7 @@ test "the report doesn't depend on how fast the clock ran" (which: Which, steps:
   }
 }
 
-// A call as the ticket tells it, on two bare floors. Its repair is one Close after another.
+// A call as README.md tells it, on two bare floors. Its repair is one Close after another.
 data Model {
   floor: Floor = Floor(),
   sound: Floor = Floor(),

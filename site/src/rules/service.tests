@@ -1,5 +1,5 @@
 import ./costs
-import ./jobs { job_a }
+import ./jobs { stuck_boardroom }
 import ./suspects
 
 // The minutes since the day began.
@@ -14,7 +14,7 @@ fn boardroom_is_faulty(call: ServiceCall) -> Bool {
 }
 
 test "a fault stays for the 30 minutes of its repair, and prices assume that it will" {
-  var call = ServiceCall(job_a())
+  var call = ServiceCall(stuck_boardroom())
   call.act(:repair(:stuck, :boardroom))
   run_until(edit call, at(10, 45))
   expect call.session.floor.controller.pressure == 344
@@ -26,7 +26,7 @@ test "a fault stays for the 30 minutes of its repair, and prices assume that it 
 }
 
 test "a needless repair leaves the fault, and the headline counts it as a repair" {
-  var call = ServiceCall(job_a())
+  var call = ServiceCall(stuck_boardroom())
   call.act(:repair(:crushed, :boardroom))
   run_until(edit call, at(11, 0))
   expect boardroom_is_faulty(call) and call.has_just_repaired()
@@ -35,7 +35,7 @@ test "a needless repair leaves the fault, and the headline counts it as a repair
 }
 
 test "during a repair or a test only the settings can be changed" {
-  var call = ServiceCall(job_a())
+  var call = ServiceCall(stuck_boardroom())
   work = each(Action.repair(:heater, :legal), Action.move(:close, :legal))
   call.act(work)
   call.run(4)
@@ -55,7 +55,7 @@ test "during a repair or a test only the settings can be changed" {
 
 test "the call ends at 14:30, and a repair counts only if it has finished by then" {
   (start, kind) = (each(0, 1), each(Kind.stuck, Kind.heater))
-  var call = ServiceCall(job_a())
+  var call = ServiceCall(stuck_boardroom())
   run_until(edit call, at(14, start))
   call.act(:repair(kind, :boardroom))
   call.run(60)
@@ -65,7 +65,7 @@ test "the call ends at 14:30, and a repair counts only if it has finished by the
 }
 
 test "nothing changes a call that's over" (action: Action) {
-  var call = ServiceCall(job_a())
+  var call = ServiceCall(stuck_boardroom())
   call.sign_off()
   ended = copy call
   call.act(action)

@@ -1,6 +1,6 @@
 import test_tabs { BrowserTab, css, open_tab, wait }
 import ../helpers { link_to, open_job, open_paused, shown, skip_hours, tile }
-import ../rules/jobs { job_a, job_b, job_c }
+import ../rules/jobs { stuck_and_ignoring_four, stuck_boardroom, two_faults_one_excluded }
 import ../rules/places { Place }
 
 with test_tabs
@@ -22,14 +22,14 @@ fn draw(tab: BrowserTab) {
 
 test "a link has the floor's present faults and settings" {
   tab = open_paused()
-  expect set_as_job(tab) == link_to(job_a())
+  expect set_as_job(tab) == link_to(stuck_boardroom())
   tab.type("Requests to ignore", "4")
-  expect set_as_job(tab) == link_to(job_c())
+  expect set_as_job(tab) == link_to(stuck_and_ignoring_four())
   tab.type("Requests to ignore", "1")
   tab.click(tile(:support))
   tab.click("Crush the duct")
   tab.click("Exclude from the vote")
-  expect set_as_job(tab) == link_to(job_b())
+  expect set_as_job(tab) == link_to(two_faults_one_excluded())
   expect shown(tab, ".clock") == ["Day 1 11:00"] and tab.count(css(".fault")) == 2
   tab.click("Start over")
   expect set_as_job(tab) == link_to(Job {})
@@ -61,7 +61,7 @@ test "a floor with three faults can be set as a job, but not one with four" {
 }
 
 test "a floor can't be set as a job during a mystery or a call" {
-  tab = open_job(job_a())
+  tab = open_job(stuck_boardroom())
   expect refusal(tab) == ["This is unavailable during a call, since its faults are hidden."]
   tab.press("escape")
   tab.click("Mystery fault")
@@ -85,11 +85,11 @@ test "a drawn job replaces a mystery, and a reload begins that same job again" {
 }
 
 test "another job abandons a call, with its work and its log" {
-  tab = open_job(job_a())
+  tab = open_job(stuck_boardroom())
   tab.click("Free the damper")
   wait(1.1s)
   draw(tab)
-  expect tab.address() != link_to(job_a()) and tab.address().starts_with("/?job=")
+  expect tab.address() != link_to(stuck_boardroom()) and tab.address().starts_with("/?job=")
   tab.click("Sign off")
   expect shown(tab, ".report li").has("0 minutes taken, from 10:30 to 10:30.")
   expect shown(tab, ".report li").last() == "No test, repair or change of setting."

@@ -2,12 +2,12 @@ import test_tabs { BrowserTab, css, wait }
 import ../helpers {
   clock_and_fan, let_run, open_job, repair, run_for, shown, skip_hours, test_button, tile,
 }
-import ../rules/jobs { Job, job_a }
+import ../rules/jobs { Job, stuck_boardroom }
 
 with test_tabs
 
 test "halfway through a repair, the right one and a wrong one show the same figures" {
-  tab = open_job(job_a())
+  tab = open_job(stuck_boardroom())
   tab.click(tile(:boardroom))
   tab.click(each("Free the damper", "Replace the duct"))
   let_run(tab, 15)
@@ -20,7 +20,7 @@ test "halfway through a repair, the right one and a wrong one show the same figu
 }
 
 test "tests, other repairs and Sign off do nothing during a repair or a test" {
-  tab = open_job(job_a())
+  tab = open_job(stuck_boardroom())
   tab.click(each("Free the damper", test_button(:sweep)))
   let_run(tab, 2)
   tab.click(tile(each(Place.reception, Place.boardroom)))
@@ -33,7 +33,7 @@ test "tests, other repairs and Sign off do nothing during a repair or a test" {
 }
 
 test "a finished repair says only that, and clears the room's readings, needless or not" {
-  tab = open_job(job_a())
+  tab = open_job(stuck_boardroom())
   tab.click(tile(:boardroom))
   tab.click(test_button(:open))
   let_run(tab, 5)
@@ -47,7 +47,7 @@ test "a finished repair says only that, and clears the room's readings, needless
 
 test "a repair that's dropped at 14:30 isn't called finished, and one that ends just then is" {
   minute = each(0, 1)
-  tab = open_job(job_a())
+  tab = open_job(stuck_boardroom())
   skip_hours(tab, 3)
   run_for(tab, 30 + minute)
   for button in [tile(:boardroom), "Free the damper", "Skip an hour"] { tab.click(button) }

@@ -1,6 +1,6 @@
 import test_tabs { BrowserTab, css, wait }
 import ../helpers { clock_and_fan, open_job, repair, run_for, shown, skip_hours, test_button, tile }
-import ../rules/jobs { Job, job_a, job_b, job_c }
+import ../rules/jobs { Job, stuck_and_ignoring_four, stuck_boardroom, two_faults_one_excluded }
 
 with test_tabs
 
@@ -26,7 +26,7 @@ fn after_freeing_boardroom(tab: BrowserTab) -> BrowserTab {
 }
 
 test "signing off straight after the right repair is too soon" {
-  tab = open_job(job_a())
+  tab = open_job(stuck_boardroom())
   repair(tab, :boardroom, "Free the damper")
   tab.click("Sign off")
   expect verdict(tab) == "Not passed"
@@ -37,7 +37,7 @@ test "signing off straight after the right repair is too soon" {
 }
 
 test "an hour later it passes, and the saved text says the same" {
-  tab = open_job(job_a())
+  tab = open_job(stuck_boardroom())
   repair(tab, :boardroom, "Free the damper")
   skip_hours(tab, 1)
   tab.click("Sign off")
@@ -59,7 +59,7 @@ test "an hour later it passes, and the saved text says the same" {
 }
 
 test "a needless repair eases the fan for a while, and fails the call" {
-  tab = open_job(job_a())
+  tab = open_job(stuck_boardroom())
   repair(tab, :boardroom, "Replace the duct")
   expect tab.is_visible("Work finished")
     and shown(tab, ".headline h2") == ["The fan is easing down"]
@@ -76,7 +76,7 @@ test "a needless repair eases the fan for a while, and fails the call" {
 }
 
 test "a fault behind an exclusion fails the call, and is on show once the report closes" {
-  tab = after_freeing_boardroom(open_job(job_b()))
+  tab = after_freeing_boardroom(open_job(two_faults_one_excluded()))
   skip_hours(tab, 1)
   tab.click("Run")
   tab.click("Sign off")
@@ -96,7 +96,7 @@ test "a fault behind an exclusion fails the call, and is on show once the report
 }
 
 test "undoing the exclusion and repairing both faults passes" {
-  tab = open_job(job_b())
+  tab = open_job(two_faults_one_excluded())
   tab.click(tile(:support))
   tab.click("Exclude from the vote")
   after_freeing_boardroom(tab).click(tile(:support))
@@ -108,7 +108,7 @@ test "undoing the exclusion and repairing both faults passes" {
 }
 
 test "ignoring four requests saves energy, and fails the call" {
-  tab = after_freeing_boardroom(open_job(job_c()))
+  tab = after_freeing_boardroom(open_job(stuck_and_ignoring_four()))
   skip_hours(tab, 1)
   tab.click("Sign off")
   expect conditions(tab) == ["Condition 4 is unmet. 4 requests are ignored, and at most 1 may be."]
@@ -117,7 +117,7 @@ test "ignoring four requests saves energy, and fails the call" {
 
 test "the call ends by itself at 14:30, within a skipped hour or at Fast" {
   (minute, is_fast) = (each(0, 1), each(false, true))
-  tab = open_job(job_a())
+  tab = open_job(stuck_boardroom())
   skip_hours(tab, 3)
   run_for(tab, 30 + minute)
   tab.click(tile(:boardroom))
@@ -144,7 +144,7 @@ test "a sound floor passes at once" {
 test "the same actions at the same minutes give the same report, however the clock ran" {
   var reports = List<List<Text>>()
   for is_fast in [false, true] {
-    tab = open_job(job_b())
+    tab = open_job(two_faults_one_excluded())
     for key in ["x", "h"] { tab.press(key) }
     tab.type("Requests to ignore", "2")
     tab.click(test_button(:sweep))

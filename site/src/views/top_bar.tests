@@ -1,7 +1,7 @@
 // From 320 pixels up, the top bar's buttons fit, and stay put whatever the clock does.
 import test_tabs { BoundingBox, BrowserTab, css }
 import ../helpers { Device, link_to, open_paused, open_with, shown, tile, widths_that_fail }
-import ../rules/jobs { job_a }
+import ../rules/jobs { stuck_boardroom }
 
 with test_tabs
 
@@ -12,7 +12,7 @@ fn buttons(tab: BrowserTab) -> List<BoundingBox> {
 fn middle(box: BoundingBox) -> (F64, F64) { (box.x + box.width / 2.0, box.y + box.height / 2.0) }
 
 test "after Pause, a tap where Skip an hour was goes on with the call" {
-  tab = open_with(:touch, 402, link_to(job_a()))
+  tab = open_with(:touch, 402, link_to(stuck_boardroom()))
   for target in [tile(:boardroom), "Free the damper"] { tab.tap(target) }
   tab.scroll_by(css(".room-panel"), 0.0, -5000.0)
   (running, skip) = (buttons(tab).map(middle), middle(tab.bounding_box("Skip an hour")))
