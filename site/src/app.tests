@@ -1,5 +1,5 @@
 import test_tabs { BrowserTab, css, open_tab, wait }
-import ./helpers { open_job, open_paused, shown, skip_hours, test_button, tile }
+import ./helpers { clock_and_fan, open_job, open_paused, shown, skip_hours, test_button, tile }
 import ./rules/jobs { stuck_boardroom, two_faults_one_excluded }
 import ./rules/places { Place }
 
@@ -23,6 +23,34 @@ test "a paused clock moves only by a skip" {
   tab.click("Run")
   wait(1.1s)
   expect shown(tab, ".clock") == ["Day 1 12:02"]
+}
+
+test "the night is skipped, and the floor, its waste and its chart go on into the next day" {
+  tab = open_paused()
+  skip_hours(tab, 7)
+  expect clock_and_fan(tab) == ["Day 2 8:00", "400 Pa"]
+  expect tab.texts(tile(:boardroom, ".temperature")) == ["24.9° Warm"]
+  expect shown(tab, ".figures dt")[1] == "Wasted so far"
+  expect shown(tab, ".figures dd")[2] == "4,873 Wh"
+  expect shown(tab, ".hour") == ["14:00", "15:00", "16:00", "17:00", "8:00"]
+}
+
+test "starting over or a mystery runs the clock, a job waits, and each keeps the speed" {
+  tab = open_tab("/")
+  for button in ["Fast", "Start over"] { tab.click(button) }
+  wait(1.1s)
+  expect shown(tab, ".clock") == ["Day 1 8:10"]
+
+  for button in ["Pause", "Mystery fault"] { tab.click(button) }
+  wait(1.1s)
+  expect shown(tab, ".clock") == ["Day 1 10:40"]
+
+  for button in ["Service call", "Draw a job"] { tab.click(button) }
+  wait(1.1s)
+  expect shown(tab, ".clock") == ["Day 1 10:30"]
+  tab.click("Run")
+  wait(1.1s)
+  expect shown(tab, ".clock, .segmented [aria-pressed=true]") == ["Day 1 10:40", "Fast"]
 }
 
 test "the clock waits while the tab is hidden" {

@@ -1,4 +1,4 @@
-import test_tabs { BrowserTab, css, wait }
+import test_tabs { BrowserTab, css, open_tab, wait }
 import ../helpers {
   clock_and_fan, let_run, open_job, repair, run_for, shown, skip_hours, test_button, tile,
 }
@@ -17,6 +17,17 @@ test "halfway through a repair, the right one and a wrong one show the same figu
     == ["1. Boardroom", "1,015 Wh"]
   expect shown(tab, ".repair-progress") == ["Working in Boardroom: 15 min left."]
   expect not tab.is_visible("Work finished")
+}
+
+test "during a repair no test shows a price, and drawing a job warns that it abandons the call" {
+  tab = open_tab("/?job=212941adcce8e08d10759fd7")
+  expect tab.count(css(".price")) == 4
+  for button in ["Free the damper", "Pause"] { tab.click(button) }
+  expect shown(tab, ".clock, .repair-progress, .progress")
+    == ["Day 1 10:30", "Working in Reception: 30 min left.", "Tests have to wait for the repair."]
+  expect tab.count(css(".price")) == 0
+  tab.click("Service call")
+  expect tab.has_text(css("dialog"), "This abandons the call that you're on.")
 }
 
 test "tests, other repairs and Sign off do nothing during a repair or a test" {

@@ -1,4 +1,4 @@
-import test_tabs { BrowserTab, css, wait }
+import test_tabs { BrowserTab, css, open_tab, wait }
 import ../helpers { clock_and_fan, open_job, repair, run_for, shown, skip_hours, test_button, tile }
 import ../rules/jobs { Job, stuck_and_ignoring_four, stuck_boardroom, two_faults_one_excluded }
 
@@ -16,7 +16,7 @@ fn unmet(tab: BrowserTab) -> List<Int> {
   conditions(tab).filter_map(line => line.words().list()[1].to_int())
 }
 
-// Frees Boardroom's damper at 10:30, and pauses at 11:30.
+// Frees Boardroom's damper, and pauses an hour after the work began.
 fn after_freeing_boardroom(tab: BrowserTab) -> BrowserTab {
   tab.click(tile(:boardroom))
   tab.click("Free the damper")
@@ -132,6 +132,33 @@ test "the call ends by itself at 14:30, within a skipped hour or at Fast" {
   expect shown(tab, ".clock") == ["Day 1 14:30"] and tab.is_enabled(test_button(:close))
   skip_hours(tab, 1)
   expect tab.count(css(".fault")) == minute
+}
+
+test "a job with three faults names three rooms, and a call of one minute reports them all" {
+  tab = open_tab("/?job=b2876f732da7c73749f925df")
+  expect shown(tab, ".headline h2, .tally")
+    == ["3 rooms are driving the fan", "7 requests, ignoring 1"]
+  run_for(tab, 1)
+  tab.click("Sign off")
+  expect unmet(tab) == [1, 5, 6]
+  expect conditions(tab)[0]
+    == "Condition 1 is unmet. A fault is left in: Library, Boardroom, Support."
+  expect shown(tab, ".report li").has("Library had a 2,500 W heater.")
+  expect totals(tab) == ["1 minute taken, from 10:30 to 10:31.", "10 Wh wasted since 10:30."]
+}
+
+test "closing the report keeps the floor, the chosen room and the readings, now with findings" {
+  tab = open_tab("/?job=94f6772a6d2eee6bb51242db")
+  for button in [tile(:support), test_button(:sweep), "Pause"] { tab.click(button) }
+  skip_hours(tab, 1)
+  after_freeing_boardroom(tab).click("Sign off")
+  tab.click("Back to the floor")
+  expect clock_and_fan(tab) == ["Day 1 12:30", "218 Pa"]
+  expect shown(tab, ".room-panel h2, .finding strong") == ["Boardroom", "Not tested yet."]
+  tab.click(tile(:support))
+  expect shown(tab, ".finding strong") == ["The duct is crushed."]
+  for button in ["Service call", "Set this floor as a job"] { tab.click(button) }
+  expect tab.value("The job's link").ends_with("/?job=3ad0bb8f656fc3e7089d2f16")
 }
 
 test "a sound floor passes at once" {

@@ -18,6 +18,15 @@ test "the headline follows a fault from its vote to its repair" {
   expect shown(tab, ".headline h2") == ["Every room is comfortable"]
 }
 
+test "the advice invites a fault on a sound floor, and says when the fan doesn't show one" {
+  tab = open_new_day()
+  expect shown(tab, ".headline p") == ["Choose a room and break it, and watch what the fan does."]
+  stick(tab, :print_room, 100)
+  skip_hours(tab, 3)
+  expect shown(tab, ".headline p, .fan .reading")
+    == ["The pressure isn't unusually high, so the fan alone wouldn't tell you.", "153 Pa"]
+}
+
 test "the figures give the fan's power, its waste and where its air goes" {
   session = opening_session()
   wasted = (F64(session.wasted_watt_minutes) / 60.0).to_fixed(0)

@@ -1,5 +1,5 @@
 import test_tabs { css, wait }
-import ../helpers { open_paused, opening_session, shown, skip_hours, test_button, tile }
+import ../helpers { let_run, open_paused, opening_session, shown, skip_hours, test_button, tile }
 
 with test_tabs
 
@@ -37,6 +37,16 @@ test "a test stays with its room when another is chosen" {
   expect shown(tab, ".finding strong") == ["Too little air."]
   tab.click("Repair")
   expect shown(tab, ".finding strong") == ["Not tested yet."]
+}
+
+test "Open all tests every room, and gives each its own finding" {
+  tab = open_paused()
+  tab.click(test_button(:open_all))
+  expect shown(tab, ".progress") == ["Testing every room: 5 min left."]
+  let_run(tab, 5)
+  expect shown(tab, ".clock, .finding strong") == ["Day 1 11:05", "Too little air."]
+  tab.click(tile(:legal))
+  expect shown(tab, ".finding strong") == ["Normal so far."]
 }
 
 test "closing an excluded room's damper stops at its minimum" {
