@@ -7,7 +7,7 @@ import ./rules/faults { Fault, Kind }
 import ./rules/job_codes
 import ./rules/jobs { Job }
 import ./rules/movements { Movement }
-import ./rules/mystery { Call, Mystery, start_minute }
+import ./rules/mystery { Guess, Mystery, start_minute }
 import ./rules/places { Place }
 import ./rules/reports { Report }
 import ./rules/service { ServiceCall }
@@ -160,9 +160,9 @@ pub fn close_report() {
   leave_job()
 }
 
-pub fn make_call(call: Call) {
+pub fn make_guess(guess: Guess) {
   if edit @mystery is some(hidden) {
-    if hidden.judge(call) { end_mystery(true) }
+    if hidden.judge(guess) { end_mystery(true) }
   }
 }
 

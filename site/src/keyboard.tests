@@ -58,7 +58,7 @@ test "a repair leaves the focus in the room's panel, where a second press change
   expect (tab.screen(), tab.bounding_box(css(".room-panel"))) == repaired
 }
 
-test "a wrong call's button keeps the focus, and counts once" {
+test "a wrong guess's button keeps the focus, and counts once" {
   tab = open_paused()
   tab.click("Mystery fault")
   tab.click(css(".suspects tbody tr:nth-child(2) button"))
@@ -139,7 +139,7 @@ test "a report that opens over another dialog gives the focus back to it" {
   expect tab.count(css("dialog")) == 0 and has_focus_within(tab, "body")
 }
 
-// In the mystery the faulty room is chosen, so one of the three calls is right.
+// In the mystery the faulty room is chosen, so one of the three guesses is right.
 type Screen = opening | mystery | debrief | jobs | call | report
 
 fn open_on(screen: Screen) -> BrowserTab {

@@ -65,7 +65,7 @@ test "the widest rows fit at every width" {
   expect widths_that_fail(tab, () => table_fits(tab)) == []
 }
 
-test "the room's controls fit at every width, with long prices or a wrong call" {
+test "the room's controls fit at every width, with long prices or a wrong guess" {
   set_time_limit(180s)
   tab = open_paused()
   if each(false, true) {

@@ -3,7 +3,7 @@ import ./rules/job_codes
 import ./rules/jobs { Job, arrival_minute }
 import ./rules/places { Place }
 import ./rules/reports { Outcome, Report, Unmet }
-import ./rules/service { Action, Entry }
+import ./rules/service { Action, LogEntry }
 import ./words
 
 pub data Section { key title: Text, lines: List<Text> }
@@ -77,7 +77,7 @@ fn totals(report: Report) -> List<Text> {
   ]
 }
 
-fn log_line(entry: Entry, outcome: Outcome) -> Text {
+fn log_line(entry: LogEntry, outcome: Outcome) -> Text {
   remark = match outcome {
     :done => ""
     :needless => " (needless)"

@@ -4,15 +4,15 @@ import ./faults { Fault, Kind }
 import ./places { Place }
 import ./session { Session }
 
-pub data Call { place: Place, kind: Kind }
+pub data Guess { place: Place, kind: Kind }
 
 pub type Mystery {
   pub readonly place: Place,
   pub readonly fault: Fault,
-  pub readonly wrong_calls: List<Call> = [],
+  pub readonly wrong_guesses: List<Guess> = [],
 }
   // The right answer is never held against the trainee.
-  claim not @wrong_calls.has(Call { place: @place, kind: @fault.kind() })
+  claim not @wrong_guesses.has(Guess { place: @place, kind: @fault.kind() })
 
 // The trainee is called in at this minute, when the fault has had time to show.
 pub const start_minute = 150
@@ -42,12 +42,12 @@ pub fn Mystery.session(self) -> Session {
   Session.with_fault(@place, @fault, fault_minute, start_minute - fault_minute)
 }
 
-// Returns whether the call is right. The same mistake counts only once.
-pub fn Mystery.judge(edit self, call: Call) -> Bool {
-  claim result == (call.place == @place and call.kind == @fault.kind())
-  claim result or @wrong_calls.has(call)
+// Returns whether the guess is right. The same mistake counts only once.
+pub fn Mystery.judge(edit self, guess: Guess) -> Bool {
+  claim result == (guess.place == @place and guess.kind == @fault.kind())
+  claim result or @wrong_guesses.has(guess)
 
-  if call.place == @place and call.kind == @fault.kind() { return true }
-  if not @wrong_calls.has(call) { @wrong_calls.push(call) }
+  if guess.place == @place and guess.kind == @fault.kind() { return true }
+  if not @wrong_guesses.has(guess) { @wrong_guesses.push(guess) }
   false
 }

@@ -12,11 +12,11 @@ test "every kind of fault turns up in every room" {
   expect Set.of(mysteries.map(mystery => (mystery.place, mystery.fault.kind()))).size == 36
 }
 
-test "a call needs both the room and the cause, and a repeated mistake counts once" {
+test "a guess needs both the room and the cause, and a repeated mistake counts once" {
   var mystery = Mystery { place: :legal, fault: :crushed(80) }
-  expect not mystery.judge(Call { place: :legal, kind: :stuck })
-  expect not mystery.judge(Call { place: :legal, kind: :stuck })
-  expect not mystery.judge(Call { place: :sales, kind: :crushed })
-  expect mystery.judge(Call { place: :legal, kind: :crushed })
-  expect mystery.wrong_calls.size == 2
+  expect not mystery.judge(Guess { place: :legal, kind: :stuck })
+  expect not mystery.judge(Guess { place: :legal, kind: :stuck })
+  expect not mystery.judge(Guess { place: :sales, kind: :crushed })
+  expect mystery.judge(Guess { place: :legal, kind: :crushed })
+  expect mystery.wrong_guesses.size == 2
 }

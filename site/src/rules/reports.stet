@@ -4,7 +4,7 @@ import ./jobs { Job, arrival_minute }
 import ./movements { Work, repair_minutes }
 import ./places { Place }
 import ./room { Room }
-import ./service { Entry, ServiceCall, was_mended }
+import ./service { LogEntry, ServiceCall, was_mended }
 
 pub const most_ignored_to_pass = 1
 pub const pressure_margin = 40
@@ -39,7 +39,7 @@ pub data Report {
   unmet: List<Unmet>,
   minutes: Int,
   wasted_watt_hours: Int,
-  log: List<(Entry, Outcome)>,
+  log: List<(LogEntry, Outcome)>,
 }
 
 pub fn Report.is_passed(self) -> Bool { @unmet.is_empty() }
@@ -140,7 +140,7 @@ fn check(call: ServiceCall, condition: Condition) -> Unmet? {
   }
 }
 
-fn outcome_of(call: ServiceCall, entry: Entry) -> Outcome {
+fn outcome_of(call: ServiceCall, entry: LogEntry) -> Outcome {
   minutes_had = call.session.floor.minute - entry.minute
   match entry.action {
     :move(movement, _) if minutes_had < Work.testing(movement).minutes() => :unfinished

@@ -16,7 +16,7 @@ pub type Action =
   | exclude(Place, Bool)
   | ignore(Ignored)
 
-pub data Entry { minute: Size, action: Action }
+pub data LogEntry { minute: Size, action: Action }
 
 pub data Repair { began: Size, kind: Kind, place: Place }
 
@@ -25,7 +25,7 @@ pub type ServiceCall {
   pub readonly job: Job,
   pub readonly session: Session,
   pub readonly wasted_on_arrival: Int,
-  pub readonly log: List<Entry> = [],
+  pub readonly log: List<LogEntry> = [],
   pub readonly repair: Repair? = none,
   pub readonly needless: List<Repair> = [],
   pub readonly is_over: Bool = false,
@@ -42,7 +42,7 @@ pub type ServiceCall {
       and trial.place == repair.place
       and trial.minutes_done == @session.floor.minute - repair.began
       and trial.minutes_done < 30
-      and @log.has(Entry { minute: repair.began, action: :repair(repair.kind, repair.place) })
+      and @log.has(LogEntry { minute: repair.began, action: :repair(repair.kind, repair.place) })
     none => @session.floor.trial?.work != :repairing
   }
   // The faults are the job's, and one goes only 30 minutes after the right repair in its room
@@ -61,7 +61,7 @@ pub type ServiceCall {
   }
   claim every method except [run, advance] { @needless == old @needless }
 
-pub spec fn was_mended(job: Job, place: Place, log: [Entry], now: Int) -> Bool {
+pub spec fn was_mended(job: Job, place: Place, log: [LogEntry], now: Int) -> Bool {
   job.faults.get(place) is some(fault)
     and log.any(entry => entry.action == :repair(fault.kind(), place) and entry.minute + 30 <= now)
 }
@@ -88,7 +88,7 @@ fn ServiceCall.allows(self, action: Action) -> Bool {
 pub fn ServiceCall.act(edit self, action: Action) {
   // All that takes effect is logged, at its own minute.
   spec before = old @session.floor
-  claim identical(self, old self) or @log == old @log + [Entry { minute: before.minute, action }]
+  claim identical(self, old self) or @log == old @log + [LogEntry { minute: before.minute, action }]
 
   // One repair or test runs at a time, and the settings can be changed meanwhile.
   claim if before.trial is not none {
@@ -106,7 +106,7 @@ pub fn ServiceCall.act(edit self, action: Action) {
 
   if not @allows(action) { return }
   minute = @session.floor.minute
-  @log.push(Entry { minute, action })
+  @log.push(LogEntry { minute, action })
   match action {
     :move(movement, place) => @session.start_trial(movement, place)
     :repair(kind, place) => {

@@ -3,27 +3,27 @@ import icons { Icon }
 import widgets/dialog
 import ../console { Debrief }
 import ../rules/faults { Kind }
-import ../rules/mystery { Call }
+import ../rules/mystery { Guess }
 import ../rules/places { Place }
 import ../words
 import ./fault_heading { FaultHeading }
 import ./fault_picker { icon_of }
 
-pub view Diagnosis(place: Place, wrong_calls: List<Call>) {
+pub view Diagnosis(place: Place, wrong_guesses: List<Guess>) {
   <div class="part">
     <FaultHeading>"What's wrong with this room?"</FaultHeading>
     <div class="choices">
       for kind in Kind.all {
-        call = Call { place, kind }
-        <button aria-disabled={wrong_calls.has(call)} on.click={console.make_call(call)}>
+        guess = Guess { place, kind }
+        <button aria-disabled={wrong_guesses.has(guess)} on.click={console.make_guess(guess)}>
           <Icon name={icon_of(kind)}/>{kind.title}
         </button>
       }
     </div>
     <div class="row">
       <p class="miss" role="status">
-        if wrong_calls.last() is some(call) {
-          "No {call.kind.title.lower_ascii()} in {call.place.title}."
+        if wrong_guesses.last() is some(guess) {
+          "No {guess.kind.title.lower_ascii()} in {guess.place.title}."
         }
       </p>
       <button class="small ghost end" on.click={console.give_up()}>"Give up"</button>
@@ -59,7 +59,7 @@ pub view DebriefDialog(debrief: Debrief) {
       <p><strong>"{place.title} had {words.fault(fault)}."</strong>" {telltale(fault.kind())}"</p>
       <dl>
         <div><dt>"Minutes"</dt><dd>"{debrief.minutes}"</dd></div>
-        <div><dt>"Wrong calls"</dt><dd>"{debrief.mystery.wrong_calls.size}"</dd></div>
+        <div><dt>"Wrong calls"</dt><dd>"{debrief.mystery.wrong_guesses.size}"</dd></div>
         <div><dt>"Tests"</dt><dd>"{debrief.test_costs.size}"</dd></div>
         <div><dt>"Their price"</dt><dd>{words.energy(debrief.test_costs.sum())}</dd></div>
       </dl>

@@ -40,7 +40,7 @@ pub view RoomPanel(place: Place) {
       "Exclude from the vote"
     </label>
     if console.mystery is some(mystery) {
-      <Diagnosis place={place} wrong_calls={mystery.wrong_calls}/>
+      <Diagnosis place={place} wrong_guesses={mystery.wrong_guesses}/>
     } else if console.service_call is some(call) {
       <Repairs place={place} call={call}/>
     } else {

@@ -7,13 +7,13 @@ import ../rules/places { Place }
 import ../rules/suspects { Suspect, ranking_minutes }
 import ../words
 
-pub data Entry { rank: Int, place: Place, asked: Int, opening: Int }
-pub Entry is fields.Fields
+pub data Row { rank: Int, place: Place, asked: Int, opening: Int }
+pub Row is fields.Fields
 
-fn entries() -> List<Entry> {
-  suspects.listed(console.session).map(row => {
-    Suspect { place, asked, opening } = row.suspect
-    Entry { rank: row.rank, place, asked, opening }
+fn rows() -> List<Row> {
+  suspects.listed(console.session).map(ranked => {
+    Suspect { place, asked, opening } = ranked.suspect
+    Row { rank: ranked.rank, place, asked, opening }
   })
 }
 
@@ -25,7 +25,7 @@ pub view SuspectTable() {
     column("comfort", "Feels", numeric: true, has_data: false),
     column("cost", "Vote costs", numeric: true, has_data: false),
   ]
-  live table = data_table.table(entries(), entry => entry.place.name, @columns)
+  live table = data_table.table(rows(), row => row.place.name, @columns)
 
   <section class="panel suspects">
     <header>
@@ -33,7 +33,7 @@ pub view SuspectTable() {
       <p class="hint">"By requests, then damper, over the last {ranking_minutes} minutes"</p>
     </header>
     <data_table.Table table={@table} label="Suspects" cards={false}>
-      view cell(entry, field) { <Cell entry={entry} field={field}/> }
+      view cell(row, field) { <Cell row={row} field={field}/> }
     </data_table.Table>
     <p class="hint">
       "A vote's cost is the fan energy that counting it adds over the next two hours. A faulty "
@@ -48,23 +48,23 @@ fn show_room(place: Place) {
   Window.scroll_into_view("room-title")
 }
 
-view Cell(entry: Entry, field: Str) {
-  place = entry.place
+view Cell(row: Row, field: Str) {
+  place = row.place
 
   match field {
     "place" => {
       <button class="link" aria-current={console.selected == place} on.click={show_room(place)}>
-        "{entry.rank}. {place.title}"
+        "{row.rank}. {place.title}"
       </button>
       if console.floor.is_excluded(place) { " " <span class="badge">"No vote"</span> }
     }
     "asked" => {
       <span class="bar">
-        <span style.width="{entry.asked * 100 / (3 * ranking_minutes)}%"></span>
+        <span style.width="{row.asked * 100 / (3 * ranking_minutes)}%"></span>
       </span>
-      <span class="asked">"{entry.asked}"</span>
+      <span class="asked">"{row.asked}"</span>
     }
-    "opening" => "{entry.opening}%"
+    "opening" => "{row.opening}%"
     "comfort" => {
       room = console.floor.room(place)
       <span class="feels comfort-{room.comfort().name}">
