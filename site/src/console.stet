@@ -6,12 +6,12 @@ import ./rules/costs
 import ./rules/faults { Fault, Kind }
 import ./rules/job_codes
 import ./rules/jobs { Job }
-import ./rules/movements { Movement }
 import ./rules/mystery { Guess, Mystery, start_minute }
 import ./rules/places { Place }
 import ./rules/reports { Report }
 import ./rules/service { ServiceCall }
 import ./rules/session { Session }
+import ./rules/work { DamperTest }
 
 const tick = 500ms
 
@@ -99,13 +99,13 @@ pub fn toggle_excluded(place: Place) {
 }
 
 // A test takes a few minutes, so it starts the clock.
-pub fn start_trial(movement: Movement, place: Place) {
-  if @floor.trial is not none { return }
-  @test_costs.push(costs.of_movement(@floor, movement, place))
+pub fn start_test(test: DamperTest, place: Place) {
+  if @floor.work is not none { return }
+  @test_costs.push(costs.of_test(@floor, test, place))
   if edit @service_call is some(call) {
-    call.act(:move(movement, place))
+    call.act(:test(test, place))
   } else {
-    @ordinary.start_trial(movement, place)
+    @ordinary.start_test(test, place)
   }
 
   @is_running = true

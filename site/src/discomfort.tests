@@ -1,6 +1,8 @@
 // An excluded room still shows its discomfort, in each place where the page shows a room.
 import test_tabs { BrowserTab, css }
-import ./helpers { open_new_day, open_paused, opening_session, run_for, shown, skip_hours, stick, tile }
+import ./helpers {
+  open_new_day, open_paused, opening_session, run_for, shown, skip_hours, stick, tile,
+}
 import ./rules/floor { Floor }
 import ./rules/places { Percent, Place }
 

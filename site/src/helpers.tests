@@ -2,9 +2,9 @@
 import test_tabs { BrowserTab, css, open_blank_tab, open_tab, wait }
 import ./rules/job_codes
 import ./rules/jobs { Job }
-import ./rules/movements { Movement }
 import ./rules/places { Percent, Place }
 import ./rules/session { Session }
+import ./rules/work { DamperTest }
 
 // The page as it opens, at 11:00, with its clock stopped.
 pub fn open_paused() -> BrowserTab {
@@ -40,7 +40,7 @@ pub fn opening_session() -> Session { Session.with_fault(:boardroom, :stuck(25),
 
 pub fn tile(place: Place, part: Str = "") -> Text { css("[data-room={place.name}] {part}") }
 
-pub fn test_button(movement: Movement) -> Text { css("[data-movement={movement.name}]") }
+pub fn test_button(test: DamperTest) -> Text { css("[data-damper-test={test.name}]") }
 
 pub fn shown(tab: BrowserTab, selector: Str) -> List<Text> { tab.texts(css(selector)) }
 

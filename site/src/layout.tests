@@ -1,7 +1,9 @@
 // Nothing in the suspects' table, the room's panel, the vote or a service call is cut off, from 320
 // pixels up.
 import test_tabs { BrowserTab, css }
-import ./helpers { open_job, open_new_day, open_paused, shown, skip_hours, stick, tile, widths_that_fail }
+import ./helpers {
+  open_job, open_new_day, open_paused, shown, skip_hours, stick, tile, widths_that_fail,
+}
 import ./rules/jobs { two_faults_one_excluded }
 import ./rules/places { Place }
 

@@ -1,6 +1,8 @@
 // Turning the fan's lowest pressure up and down, and what the page then shows.
 import test_tabs { BrowserTab, css, open_tab, wait }
-import ./helpers { clock_and_fan, open_new_day, open_paused, repair, run_for, shown, skip_hours, stick, test_button }
+import ./helpers {
+  clock_and_fan, open_new_day, open_paused, repair, run_for, shown, skip_hours, stick, test_button,
+}
 
 with test_tabs
 

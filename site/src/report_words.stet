@@ -89,8 +89,8 @@ fn log_line(entry: LogEntry, outcome: Outcome) -> Text {
 
 fn deed(action: Action) -> Text {
   match action {
-    :move(:open_all, _) => "Test: Open all"
-    :move(movement, place) => "Test: {movement.title} in {place.title}"
+    :test(:open_all, _) => "Test: Open all"
+    :test(test, place) => "Test: {test.title} in {place.title}"
     :repair(kind, place) => "Repair: {words.repair(kind)} in {place.title}"
     :exclude(place, true) => "Setting: Exclude {place.title} from the vote"
     :exclude(place, false) => "Setting: Let {place.title} vote"

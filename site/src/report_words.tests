@@ -4,9 +4,9 @@ import ./rules/service { ServiceCall, at, run_until }
 test "a report words each unmet condition, and each thing that was done" {
   var call = ServiceCall(two_faults_one_excluded())
   for (minute, action) in [
-    (at(10, 30), Action.move(:open_all, :reception)),
+    (at(10, 30), Action.test(:open_all, :reception)),
     (at(10, 32), Action.exclude(:support, false)),
-    (at(10, 35), Action.move(:sweep, :support)),
+    (at(10, 35), Action.test(:sweep, :support)),
     (at(10, 45), Action.repair(:heater, :support)),
     (at(11, 15), Action.repair(:crushed, :legal)),
     (at(11, 15), Action.ignore(2)),

@@ -1,14 +1,14 @@
 // What things cost in fan energy. Each cost is found by running two copies of the floor ahead, one
 // with the thing and one without it.
 import ./floor { Floor }
-import ./movements { Movement }
 import ./places { Place }
+import ./work { DamperTest }
 
 // The pressure takes over an hour to come down from its highest.
 const vote_minutes = 120
 
 // This is long enough for a room to recover from a test.
-pub const movement_minutes = 45
+pub const test_price_minutes = 45
 
 // The watt-hours that a room's vote will cost. For a sound room that's what excluding it would
 // save. Two faulty rooms hide each other's cost if either could hold the fan up alone, so a faulty
@@ -32,10 +32,10 @@ fn added_by_vote(floor: Floor, place: Place, hushed: [Place]) -> Int {
 }
 
 // The watt-hours that a test would cost if it began now. It's negative if the test saves energy.
-pub fn of_movement(floor: Floor, movement: Movement, place: Place) -> Int {
+pub fn of_test(floor: Floor, test: DamperTest, place: Place) -> Int {
   var tested = floor
-  tested.start_trial(movement, place)
-  watt_hours(energy_ahead(tested, movement_minutes) - energy_ahead(floor, movement_minutes))
+  tested.start_test(test, place)
+  watt_hours(energy_ahead(tested, test_price_minutes) - energy_ahead(floor, test_price_minutes))
 }
 
 // This is in watt-minutes.

@@ -25,12 +25,12 @@ test "two faulty rooms don't hide each other's cost" {
   for place in [Place.legal, Place.sales] { expect of_vote(session.floor, place) > 500 }
 }
 
-test "a movement costs what the meter then shows" {
-  movement = each(Movement.all)
+test "a test costs what the meter then shows" {
+  test = each(DamperTest.all)
   untested = Session.with_fault(:sales, :heater(2500), 30, 90)
   var tested = untested
-  tested.start_trial(movement, :legal)
-  cost = of_movement(untested.floor, movement, :legal)
+  tested.start_test(test, :legal)
+  cost = of_test(untested.floor, test, :legal)
   expect F64(cost).is_near(metered(tested, untested, 45), 0.5)
 }
 
@@ -39,9 +39,9 @@ test "prices go by the lowest pressure, whether the fan is above it or below" (l
   session.set_lowest(lowest)
   var excluded = session, tested = session
   excluded.set_excluded(:sales, true)
-  tested.start_trial(:close, :sales)
+  tested.start_test(:close, :sales)
   expect F64(of_vote(session.floor, :sales)).is_near(metered(session, excluded, 120), 0.51)
-  expect F64(of_movement(session.floor, :close, :sales)).is_near(metered(tested, session, 45), 0.51)
+  expect F64(of_test(session.floor, :close, :sales)).is_near(metered(tested, session, 45), 0.51)
 }
 
 test "three heaters that each send one request don't hide each other's cost" {
@@ -84,12 +84,12 @@ test "a sound room's vote is priced at just the difference that it makes to the 
   damage: Damage,
   excluded: Set<Place>,
   lowest: Lowest?,
-  movement: (Movement, Place)?,
+  test: (DamperTest, Place)?,
 ) {
   var session = damage.session()
   for place in excluded { session.set_excluded(place, true) }
   if lowest is some(setting) { session.set_lowest(setting) }
-  if movement is some((chosen, place)) { session.start_trial(chosen, place) }
+  if test is some((chosen, place)) { session.start_test(chosen, place) }
   for place in Place.all.filter(it => session.floor.room(it).fault is none) {
     var voting = copy session
     voting.set_excluded(place, false)

@@ -1,5 +1,5 @@
-// What the test movements have shown about a room. This goes only by what a technician could
-// measure, and never looks at the fault itself.
+// What the tests have shown about a room. This goes only by what a technician could measure, and
+// never looks at the fault itself.
 import ./floor { Floor }
 import ./places { Percent, Place }
 import ./room { passed_share, wide_open_conductance }

@@ -1,12 +1,12 @@
 import ./faults { Fault }
-import ./movements { Movement }
 import ./session { Session }
+import ./work { DamperTest }
 
-fn found(place: Place, fault: Fault?, movements: [Movement]) -> Finding {
+fn found(place: Place, fault: Fault?, tests: [DamperTest]) -> Finding {
   var session = Session()
   session.set_fault(place, fault)
-  for movement in movements {
-    session.start_trial(movement, place)
+  for test in tests {
+    session.start_test(test, place)
     session.run(10)
   }
 
@@ -27,8 +27,8 @@ test "a sweep ends on the right finding, and never shows a wrong one on the way"
   for (fault, truth) in settings() {
     var session = Session()
     session.set_fault(place, fault)
-    session.start_trial(:sweep, place)
-    while session.floor.trial is not none {
+    session.start_test(:sweep, place)
+    while session.floor.work is not none {
       session.run(1)
       finding = judge(session.readings_of(place))
       expect finding == truth
@@ -54,25 +54,25 @@ test "a damper that's stuck where the test puts it isn't called sound" {
 }
 
 test "a test reads only its own room, unless it opens them all" {
-  (movement, rooms_read) = each((Movement.open, 1), (Movement.open_all, 12))
+  (test, rooms_read) = each((DamperTest.open, 1), (DamperTest.open_all, 12))
   var session = Session()
-  session.start_trial(movement, :legal)
+  session.start_test(test, :legal)
   session.run(30)
   expect Place.all.sum(place => session.readings_of(place).size) == rooms_read
 }
 
 test "a second test doesn't interrupt the first" {
   var session = Session()
-  session.start_trial(:sweep, :legal)
+  session.start_test(:sweep, :legal)
   session.run(3)
-  session.start_trial(:open, :sales)
+  session.start_test(:open, :sales)
   session.run(20)
   expect session.readings_of(:legal).size == 9 and session.readings_of(:sales) == []
 }
 
 test "a repair partway through a sweep forgets the readings before it" {
   var session = Session.with_fault(:legal, :crushed(85), 0, 0)
-  session.start_trial(:sweep, :legal)
+  session.start_test(:sweep, :legal)
   session.run(5)
   session.set_fault(:legal, none)
   session.run(5)

@@ -3,9 +3,9 @@ import ./airflow { Flow }
 import ./controller { Ballot, Controller, Ignored, Lowest, Requests, tally }
 import ./ducts { Air }
 import ./faults { Fault }
-import ./movements { Movement, Trial }
 import ./places { Place, room_count }
 import ./room { Room, requests_for }
+import ./work { DamperTest, Work }
 
 const starting_pressure = 220
 
@@ -14,7 +14,7 @@ pub type Floor {
   pub readonly rooms: List<Room>,
   pub readonly controller: Controller,
   pub readonly air: Air,
-  pub readonly trial: Trial? = none,
+  pub readonly work: Work? = none,
 }
   claim @rooms.size == room_count and @air.flow.rooms.size == room_count
   claim every place: Place { @rooms[Int(place)].place == place }
@@ -78,7 +78,7 @@ pub fn Floor.counted_requests(self) -> Int {
 pub fn Floor.is_excluded(self, place: Place) -> Bool { @controller.excluded.has(place) }
 
 pub fn Floor.is_under_test(self, place: Place) -> Bool {
-  @trial is some(trial) and trial.work is :testing(_) and trial.moves(place)
+  @work is some(work) and work.kind is :testing(_) and work.holds(place)
 }
 
 pub fn Floor.advance(edit self) {
@@ -94,37 +94,37 @@ pub fn Floor.advance(edit self) {
 
   // With or without a vote, a room warms and moves its damper by its own air and any test alone.
   claim every i, before in old @rooms {
-    held = (old @trial)?.opening_for(before.place)
+    held = (old @work)?.opening_for(before.place)
     identical(@rooms[i], before.after_minute(old @minute, (old self).flow_to(before.place), held))
   }
 
   // Time alone starts no test, and neither makes nor mends a fault.
-  claim if old @trial is none { @trial is none }
-  claim @trial == (old @trial)?.after_minute()
+  claim if old @work is none { @work is none }
+  claim @work == (old @work)?.after_minute()
   claim every i, room in @rooms { room.fault == (old @rooms)[i].fault }
 
   rooms = @rooms.map(room => @room_after_minute(room))
   @controller.hold_vote(@ballots())
   @air = air_in(rooms, @controller.pressure)
   @rooms = rooms
-  @trial = @trial?.after_minute()
+  @work = @work?.after_minute()
   @minute += 1
 }
 
 fn Floor.room_after_minute(self, room: Room) -> Room {
-  room.after_minute(@minute, @flow_to(room.place), @trial?.opening_for(room.place))
+  room.after_minute(@minute, @flow_to(room.place), @work?.opening_for(room.place))
 }
 
 // Only one test or repair runs at a time, so these two do nothing if there's one under way.
-pub fn Floor.start_trial(edit self, movement: Movement, place: Place) {
-  if @trial is none { @trial = Trial(:testing(movement), place) }
+pub fn Floor.start_test(edit self, test: DamperTest, place: Place) {
+  if @work is none { @work = Work(:testing(test), place) }
 }
 
 pub fn Floor.start_repair(edit self, place: Place) {
-  if @trial is none { @trial = Trial(:repairing, place) }
+  if @work is none { @work = Work(:repairing, place) }
 }
 
-pub fn Floor.drop_trial(edit self) { @trial = none }
+pub fn Floor.drop_work(edit self) { @work = none }
 
 pub fn Floor.set_fault(edit self, place: Place, fault: Fault?) {
   claim @controller.pressure == old @controller.pressure

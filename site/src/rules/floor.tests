@@ -75,7 +75,7 @@ test "each excluded room stops at its own minimum, whether it's closed or stuck 
   minimum = [15, 15, 15, 25, 15, 20, 25, 20, 20, 20, 25, 15][Int(place)]
   var floor = Floor()
   floor.set_excluded(place, true)
-  floor.start_trial(:close, place)
+  floor.start_test(:close, place)
   run(edit floor, 3)
   least_air = floor.flow_to(place)
   expect floor.room(place).opening() == minimum and least_air > 15_000
@@ -105,12 +105,12 @@ test "a repair holds its room's damper as six Closes in a row would, and then le
   var closed = copy repaired
   repaired.start_repair(:sales)
   for _ in 0..6 {
-    closed.start_trial(:close, :sales)
+    closed.start_test(:close, :sales)
     run(edit closed, 5)
   }
 
   run(edit repaired, 29)
-  expect repaired.trial?.minutes_left() == 1
+  expect repaired.work?.minutes_left() == 1
   run(edit repaired, 1)
   expect repaired == closed and repaired.room(:sales).command == 20
 }
@@ -118,9 +118,9 @@ test "a repair holds its room's damper as six Closes in a row would, and then le
 test "a test can't interrupt a repair, nor a repair a test" {
   var repaired = Floor(), tested = Floor()
   repaired.start_repair(:sales)
-  repaired.start_trial(:sweep, :legal)
-  expect repaired.trial == Trial(:repairing, :sales)
-  tested.start_trial(:sweep, :legal)
+  repaired.start_test(:sweep, :legal)
+  expect repaired.work == Work(:repairing, :sales)
+  tested.start_test(:sweep, :legal)
   tested.start_repair(:sales)
-  expect tested.trial == Trial(:testing(:sweep), :legal)
+  expect tested.work == Work(:testing(:sweep), :legal)
 }

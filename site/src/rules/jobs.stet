@@ -57,7 +57,7 @@ pub fn Job.of_floor(floor: Floor) -> Job? {
 
 // The day as the trainee finds it.
 pub fn Job.session(self) -> Session {
-  claim result.floor.minute == arrival_minute and result.floor.trial is none
+  claim result.floor.minute == arrival_minute and result.floor.work is none
   claim result.floor.controller.ignored == @ignored and result.floor.controller.lowest == 60
   claim every place: Place {
     result.floor.room(place).fault == @faults.get(place)
@@ -68,7 +68,7 @@ pub fn Job.session(self) -> Session {
   session.run(setup_minute)
   session.set_ignored(@ignored)
   for i, place in Place.all {
-    invariant session.floor.minute == setup_minute and session.floor.trial is none
+    invariant session.floor.minute == setup_minute and session.floor.work is none
     invariant session.floor.controller.ignored == @ignored
     invariant every other: Place {
       session.floor.room(other).fault == if Int(other) < i { @faults.get(other) } else { none }

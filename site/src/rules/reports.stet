@@ -1,10 +1,10 @@
 // How a service call went: whether it passed, and what was done in it.
 import ./costs
 import ./jobs { Job, arrival_minute }
-import ./movements { Work, repair_minutes }
 import ./places { Place }
 import ./room { Room }
 import ./service { LogEntry, ServiceCall, was_mended }
+import ./work { WorkKind, repair_minutes }
 
 pub const most_ignored_to_pass = 1
 pub const pressure_margin = 40
@@ -143,7 +143,7 @@ fn check(call: ServiceCall, condition: Condition) -> Unmet? {
 fn outcome_of(call: ServiceCall, entry: LogEntry) -> Outcome {
   minutes_had = call.session.floor.minute - entry.minute
   match entry.action {
-    :move(movement, _) if minutes_had < Work.testing(movement).minutes() => :unfinished
+    :test(test, _) if minutes_had < WorkKind.testing(test).minutes() => :unfinished
     :repair(_, _) if minutes_had < repair_minutes => :unfinished
     :repair(_, _) if call.needless.any(repair => repair.began == entry.minute) => :needless
     else => :done

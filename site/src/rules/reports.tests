@@ -2,8 +2,8 @@ import ./controller { Ignored }
 import ./faults { Kind }
 import ./floor { Floor }
 import ./jobs { stuck_and_ignoring_four, stuck_boardroom, two_faults_one_excluded }
-import ./movements { Movement }
 import ./service { Action, at, run_until }
+import ./work { DamperTest }
 
 const free_boardroom = Action.repair(:stuck, :boardroom)
 
@@ -50,7 +50,7 @@ test "a call may ignore no request or one, but not two" {
 }
 
 test "work that would end after 14:30 is unfinished, and isn't needless" {
-  (action, minutes) = each((Action.repair(:heater, :legal), 30), (Action.move(:sweep, :legal), 10))
+  (action, minutes) = each((Action.repair(:heater, :legal), 30), (Action.test(:sweep, :legal), 10))
   late = played(Job {}, [(at(14, 31) - minutes, action)], at(15, 0))
   expect late.log[0].1 == :unfinished and late.minutes == 240 and not numbers(late).has(2)
   expect played(Job {}, [(at(14, 30) - minutes, action)], at(15, 0)).log[0].1 != :unfinished
@@ -61,7 +61,7 @@ test "a drawn job can be passed, with time to sweep each faulty room first" {
   var call = ServiceCall(job)
   for place in job.excluded { call.act(:exclude(place, false)) }
   for place, fault in job.faults {
-    call.act(:move(:sweep, place))
+    call.act(:test(:sweep, place))
     call.run(10)
     call.act(:repair(fault.kind(), place))
     call.run(30)
@@ -79,7 +79,7 @@ type Minutes = Int where 0 <= it <= 90
 
 type Step =
   | wait(Minutes)
-  | move(Movement, Which)
+  | test(DamperTest, Which)
   | repair(Kind, Which)
   | exclude(Which, Bool)
   | ignore(Ignored)
@@ -95,7 +95,7 @@ fn report_after(job: Job, steps: [Step], tick: Int) -> Report {
   for step in steps {
     match step {
       :wait(minutes) => for done in 0..minutes by tick { call.run(min(tick, minutes - done)) }
-      :move(movement, i) => call.act(:move(movement, rooms[i]))
+      :test(test, i) => call.act(:test(test, rooms[i]))
       :repair(kind, i) => call.act(:repair(kind, rooms[i]))
       :exclude(i, is_excluded) => call.act(:exclude(rooms[i], is_excluded))
       :ignore(count) => call.act(:ignore(count))
@@ -124,7 +124,7 @@ data Model {
 
 fn Model.pass_minute(edit self) {
   if @floor.minute == at(14, 30) { return }
-  if @repair is some((_, place, _)) { @floor.start_trial(:close, place) }
+  if @repair is some((_, place, _)) { @floor.start_test(:close, place) }
   if @floor.minute >= at(10, 30) { @wasted += @floor.air.fan_watts() - @sound.air.fan_watts() }
   @floor.advance()
   @sound.advance()
@@ -147,11 +147,11 @@ fn model_after(job: Job, steps: [Step]) -> Model {
   model.floor.set_ignored(job.ignored)
   for _ in 0..90 { model.pass_minute() }
   for step in steps {
-    is_free = model.repair is none and model.floor.trial is none
+    is_free = model.repair is none and model.floor.work is none
     if model.floor.minute == at(14, 30) or (is_free and step == :sign_off) { break }
     match step {
       :wait(minutes) => for _ in 0..minutes { model.pass_minute() }
-      :move(movement, i) if is_free => model.floor.start_trial(movement, rooms[i])
+      :test(test, i) if is_free => model.floor.start_test(test, rooms[i])
       :repair(kind, i) if is_free => model.repair = (kind, rooms[i], model.floor.minute + 30)
       :exclude(i, is_excluded) => model.floor.set_excluded(rooms[i], is_excluded)
       :ignore(count) => model.floor.set_ignored(count)

@@ -101,7 +101,7 @@ pub fn Room.comfort(self) -> Comfort {
   if shown <= 24.0 { :comfortable } else if shown <= 26.0 { :warm } else { :hot }
 }
 
-// A test movement can hold the damper at an opening. Otherwise the thermostat moves it.
+// A test can hold the damper at an opening. Otherwise the thermostat moves it.
 pub fn Room.after_minute(self, minute: Size, flow: Flow, held: Percent?) -> Room {
   claim result.place == @place and result.fault == @fault
   claim if held is some(opening) { result.command == max(opening, @place.minimum) }

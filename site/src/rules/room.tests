@@ -31,7 +31,7 @@ test "the damper opens when air is short, and closes when there's too much" {
     == [55, 50, 45]
 }
 
-test "neither a test movement nor a fault shuts a damper past its minimum" {
+test "neither a test nor a fault shuts a damper past its minimum" {
   var room = Room(:boardroom)
   expect room.after_minute(0, 0, 0).opening() == 25
   room.set_fault(:stuck(0))

@@ -3,15 +3,15 @@
 import ./controller { Ignored }
 import ./faults { Kind }
 import ./jobs { Job, arrival_minute }
-import ./movements { Movement, Trial, repair_minutes }
 import ./places { Place }
 import ./session { Session }
+import ./work { DamperTest, Work, repair_minutes }
 
 // This is 14:30.
 pub const deadline_minute = 390
 
 pub type Action =
-  | move(Movement, Place)
+  | test(DamperTest, Place)
   | repair(Kind, Place)
   | exclude(Place, Bool)
   | ignore(Ignored)
@@ -32,18 +32,18 @@ pub type ServiceCall {
 }
   // The call never runs past 14:30, and leaves no work under way when it ends.
   claim 150 <= @session.floor.minute <= 390 and (@session.floor.minute < 390 or @is_over)
-  claim if @is_over { @session.floor.trial is none }
+  claim if @is_over { @session.floor.work is none }
   // The lowest pressure stays at 60 Pa throughout.
   claim @session.floor.controller.lowest == 60
   // A repair holds its own room's damper for its 30 minutes, and so no test runs meanwhile.
   claim match @repair {
-    some(repair) => @session.floor.trial is some(trial)
-      and trial.work == :repairing
-      and trial.place == repair.place
-      and trial.minutes_done == @session.floor.minute - repair.began
-      and trial.minutes_done < 30
+    some(repair) => @session.floor.work is some(work)
+      and work.kind == :repairing
+      and work.place == repair.place
+      and work.minutes_done == @session.floor.minute - repair.began
+      and work.minutes_done < 30
       and @log.has(LogEntry { minute: repair.began, action: :repair(repair.kind, repair.place) })
-    none => @session.floor.trial?.work != :repairing
+    none => @session.floor.work?.kind != :repairing
   }
   // The faults are the job's, and one goes only 30 minutes after the right repair in its room
   // began.
@@ -74,12 +74,12 @@ pub fn ServiceCall.new(take job: Job) -> ServiceCall {
   ServiceCall { wasted_on_arrival: session.wasted_watt_minutes, job, session }
 }
 
-pub fn ServiceCall.is_busy(self) -> Bool { @session.floor.trial is not none }
+pub fn ServiceCall.is_busy(self) -> Bool { @session.floor.work is not none }
 
 // Work has to wait for the work before it, and a setting that stays the same is no change.
 fn ServiceCall.allows(self, action: Action) -> Bool {
   not @is_over and match action {
-    :move(_, _) | :repair(_, _) => not @is_busy()
+    :test(_, _) | :repair(_, _) => not @is_busy()
     :exclude(place, is_excluded) => is_excluded != @session.floor.is_excluded(place)
     :ignore(count) => count != @session.floor.controller.ignored
   }
@@ -91,14 +91,14 @@ pub fn ServiceCall.act(edit self, action: Action) {
   claim identical(self, old self) or @log == old @log + [LogEntry { minute: before.minute, action }]
 
   // One repair or test runs at a time, and the settings can be changed meanwhile.
-  claim if before.trial is not none {
-    @session.floor.trial == before.trial and @repair == old @repair
+  claim if before.work is not none {
+    @session.floor.work == before.work and @repair == old @repair
   }
 
   claim @is_over or match action {
-    :move(movement, place) =>
-      before.trial is not none or @session.floor.trial == Trial(:testing(movement), place)
-    :repair(kind, place) => before.trial is not none
+    :test(test, place) =>
+      before.work is not none or @session.floor.work == Work(:testing(test), place)
+    :repair(kind, place) => before.work is not none
       or @repair == Repair { began: before.minute, kind, place }
     :exclude(place, is_excluded) => @session.floor.is_excluded(place) == is_excluded
     :ignore(count) => @session.floor.controller.ignored == count
@@ -108,7 +108,7 @@ pub fn ServiceCall.act(edit self, action: Action) {
   minute = @session.floor.minute
   @log.push(LogEntry { minute, action })
   match action {
-    :move(movement, place) => @session.start_trial(movement, place)
+    :test(test, place) => @session.start_test(test, place)
     :repair(kind, place) => {
       @session.start_repair(place)
       @repair = Repair { began: minute, kind, place }
@@ -157,14 +157,14 @@ fn ServiceCall.advance(edit self) {
   }
 
   if @session.floor.minute == deadline_minute {
-    @session.drop_trial()
+    @session.drop_work()
     @repair = none
     @is_over = true
   }
 }
 
 pub fn ServiceCall.sign_off(edit self) {
-  claim @is_over == (old @session.floor.trial is none)
+  claim @is_over == (old @session.floor.work is none)
   claim identical(self, ServiceCall { ..old self, is_over: @is_over })
 
   if not @is_busy() { @is_over = true }
@@ -179,7 +179,7 @@ pub fn ServiceCall.has_just_repaired(self) -> Bool {
       and every later in i + 1..@log.size { @log[later].action is :exclude(_, _) | :ignore(_) }
   }
 
-  latest = @log.last_where(entry => entry.action is :move(_, _) | :repair(_, _)) else return false
+  latest = @log.last_where(entry => entry.action is :test(_, _) | :repair(_, _)) else return false
   latest.action is :repair(_, _) and @session.floor.minute - latest.minute >= repair_minutes
 }
 
@@ -194,8 +194,8 @@ pub proof fn starts_alike(call: ServiceCall, place: Place, one: Kind, other: Kin
 
 pub proof fn runs_alike(one: ServiceCall, other: ServiceCall) {
   require identical(one.session, other.session)
-    and one.session.floor.trial is some(trial)
-    and trial.minutes_left() > 1
+    and one.session.floor.work is some(work)
+    and work.minutes_left() > 1
   claim if after_minute(one) returns first {
     if after_minute(other) returns second { identical(first.session, second.session) }
   }

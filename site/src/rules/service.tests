@@ -36,12 +36,12 @@ test "a needless repair leaves the fault, and the headline counts it as a repair
 
 test "during a repair or a test only the settings can be changed" {
   var call = ServiceCall(stuck_boardroom())
-  work = each(Action.repair(:heater, :legal), Action.move(:close, :legal))
+  work = each(Action.repair(:heater, :legal), Action.test(:close, :legal))
   call.act(work)
   call.run(4)
   busy = copy call
   call.act(:repair(:stuck, :boardroom))
-  call.act(:move(:sweep, :boardroom))
+  call.act(:test(:sweep, :boardroom))
   call.sign_off()
   expect call == busy
   for _ in 0..2 {

@@ -4,8 +4,8 @@ import ./controller { Ballot, Ignored, Lowest, least_pressure, tally }
 import ./faults { Fault, Kind }
 import ./findings { Reading }
 import ./floor { Floor }
-import ./movements { Movement }
 import ./places { Place }
+import ./work { DamperTest }
 
 pub const history_minutes = 240
 
@@ -83,10 +83,10 @@ pub type Session {
   claim every method except [run, advance] { identical(@twin, old @twin) }
   claim @twin.controller.ignored == 1 and @twin.controller.excluded.is_empty()
   claim @twin.controller.lowest == 60
-  claim @twin.trial is none and @twin.rooms.all(room => room.fault is none)
+  claim @twin.work is none and @twin.rooms.all(room => room.fault is none)
 
 pub fn Session.new() -> Session {
-  claim result.floor.minute == 0 and result.floor.trial is none
+  claim result.floor.minute == 0 and result.floor.work is none
   claim result.floor.controller.lowest == 60
   claim every place: Place { result.floor.room(place).fault is none }
 
@@ -102,15 +102,15 @@ pub fn Session.run(edit self, minutes: Size) {
 
   // Time alone neither makes nor mends a fault, and only moves on the work that's under way.
   claim every place: Place { @floor.room(place).fault == (old @floor).room(place).fault }
-  claim if old @floor.trial is none { @floor.trial is none }
-  claim if minutes == 1 { @floor.trial == (old @floor.trial)?.after_minute() }
+  claim if old @floor.work is none { @floor.work is none }
+  claim if minutes == 1 { @floor.work == (old @floor.work)?.after_minute() }
 
   for done in 0..minutes {
-    invariant if done == 0 { @floor.trial == old @floor.trial }
+    invariant if done == 0 { @floor.work == old @floor.work }
 
-    moving = Place.all.filter(place => @floor.is_under_test(place))
+    tested = Place.all.filter(place => @floor.is_under_test(place))
     @advance()
-    for place in moving { @note(findings.take_reading(@floor, place)) }
+    for place in tested { @note(findings.take_reading(@floor, place)) }
   }
 }
 
@@ -123,19 +123,19 @@ pub fn Session.readings_of(self, place: Place) -> List<Reading> {
   @readings.filter(reading => reading.place == place).sorted_by(reading => reading.command)
 }
 
-pub fn Session.start_trial(edit self, movement: Movement, place: Place) {
-  @floor.start_trial(movement, place)
+pub fn Session.start_test(edit self, test: DamperTest, place: Place) {
+  @floor.start_test(test, place)
 }
 
 pub fn Session.start_repair(edit self, place: Place) { @floor.start_repair(place) }
 
-pub fn Session.drop_trial(edit self) { @floor.drop_trial() }
+pub fn Session.drop_work(edit self) { @floor.drop_work() }
 
 fn Session.advance(edit self) {
   spec before = old @floor
   claim @floor.minute == before.minute + 1
   claim @floor.controller.pressure == before.controller.pressure_after(before.counted_requests())
-  claim @floor.trial == before.trial?.after_minute()
+  claim @floor.work == before.work?.after_minute()
   claim every place: Place { @floor.room(place).fault == before.room(place).fault }
 
   // The twin goes by its own vote and its own air.
@@ -202,7 +202,7 @@ pub fn Session.set_fault(edit self, place: Place, fault: Fault?) {
 // Takes the room's fault away if it's of this kind, and returns whether it was.
 pub fn Session.finish_repair(edit self, place: Place, kind: Kind) -> Bool {
   claim result == ((old @floor).room(place).fault?.kind() == kind)
-  claim @floor.trial == old @floor.trial
+  claim @floor.work == old @floor.work
   claim every other: Place {
     @floor.room(other).fault
       == if result and other == place { none } else { (old @floor).room(other).fault }
@@ -242,7 +242,7 @@ pub fn Session.set_lowest(edit self, lowest: Lowest) {
 
 pub fn Session.set_excluded(edit self, place: Place, is_excluded: Bool) {
   claim identical(@floor.rooms, old @floor.rooms) and identical(@floor.air, old @floor.air)
-  claim @floor.trial == old @floor.trial
+  claim @floor.work == old @floor.work
   claim every other: Place {
     was_excluded = (old @floor).is_excluded(other)
     @floor.is_excluded(other) == if other == place { is_excluded } else { was_excluded }

@@ -8,19 +8,19 @@ type Step =
   | ignore(Ignored)
   | set_lowest(Lowest)
   | exclude(Place, Bool)
-  | move(Movement, Place)
+  | test(DamperTest, Place)
   | start_repair(Place)
   | finish_repair(Place, Kind)
-  | drop_trial
+  | drop_work
 
 fn play(edit session: Session, step: Step) {
   match step {
     :wait(minutes) => session.run(minutes)
     :damage(place, fault) => session.set_fault(place, fault)
-    :move(movement, place) => session.start_trial(movement, place)
+    :test(test, place) => session.start_test(test, place)
     :start_repair(place) => session.start_repair(place)
     :finish_repair(place, kind) => _ = session.finish_repair(place, kind)
-    :drop_trial => session.drop_trial()
+    :drop_work => session.drop_work()
     :ignore(count) => session.set_ignored(count)
     :set_lowest(lowest) => session.set_lowest(lowest)
     :exclude(place, is_excluded) => session.set_excluded(place, is_excluded)
@@ -146,7 +146,7 @@ test "whatever a trainee does, the twin is a floor that was left alone" (steps: 
 test "a repair takes away only its own kind of fault, and clears its room's readings either way" {
   (fault, kind) = (each(Kind.all).typical, each(Kind.all))
   var session = Session.with_fault(:sales, fault, 0, 30)
-  session.start_trial(:open_all, :sales)
+  session.start_test(:open_all, :sales)
   session.run(5)
   readings = session.readings_of(:sales)
   session.start_repair(:sales)

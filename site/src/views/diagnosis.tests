@@ -42,7 +42,8 @@ test "the debrief counts only this mystery's time, mistakes and tests" {
   tab.click(test_button(:open_all))
   tab.click("Mystery fault")
   choose_top_suspect(tab)
-  price = shown(tab, "[data-movement=sweep] .price")[0].replace("saves ", "-").replace("costs ", "")
+  price =
+    shown(tab, "[data-damper-test=sweep] .price")[0].replace("saves ", "-").replace("costs ", "")
   cause = sweep(tab)
   mistake = if cause == "Heater" { "Crushed duct" } else { "Heater" }
   tab.click(mistake)

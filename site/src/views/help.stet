@@ -3,9 +3,9 @@ import widgets/dialog
 import widgets/shortcuts { Command }
 import ../rules/controller { least_pressure, most_response, response_per_request, trim }
 import ../rules/jobs { arrival_minute }
-import ../rules/movements { repair_minutes }
 import ../rules/reports { pressure_margin }
 import ../rules/service { deadline_minute }
+import ../rules/work { repair_minutes }
 import ../words
 
 pub type Shortcut = pause | skip_hour | exclude | help

@@ -2,9 +2,9 @@
 import icons { Icon }
 import ../console
 import ../rules/faults { Kind }
-import ../rules/movements { repair_minutes }
 import ../rules/places { Place }
 import ../rules/service { ServiceCall }
+import ../rules/work { repair_minutes }
 import ../words
 import ./fault_heading { FaultHeading }
 import ./fault_picker { icon_of }
@@ -26,8 +26,8 @@ pub view Repairs(place: Place, call: ServiceCall) {
     </div>
     <div class="news">
       <p class="hint repair-progress">
-        if call.session.floor.trial is some(trial) and trial.work == :repairing {
-          "Working in {trial.place.title}: {trial.minutes_left()} min left."
+        if call.session.floor.work is some(work) and work.kind == :repairing {
+          "Working in {work.place.title}: {work.minutes_left()} min left."
         } else {
           "Each takes {repair_minutes} minutes."
         }

@@ -1,4 +1,4 @@
-.movements { display: grid; grid-template-columns: 1fr 1fr; gap: 8px; container-type: inline-size }
+.damper-tests { display: grid; grid-template-columns: 1fr 1fr; gap: 8px; container-type: inline-size }
 button { justify-content: space-between; gap: 4px; padding-inline: 8px; font-size: 0.8rem }
 button.under-way { border-color: var(--test); color: var(--test); opacity: 1 }
 .price { color: var(--faint); font-weight: 400 }

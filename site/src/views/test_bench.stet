@@ -1,13 +1,13 @@
-// The test movements for one room, with their costs and what they've found.
+// The tests for one room, with their costs and what they've found.
 import ../console
 import ../rules/costs
 import ../rules/findings { Finding }
-import ../rules/movements { Movement }
 import ../rules/places { Place }
+import ../rules/work { DamperTest }
 import ../words
 import ./response_curve { ReadingList, ResponseCurve }
 
-table purpose(movement: Movement) -> Str {
+table purpose(test: DamperTest) -> Str {
   :close    => "Holds the damper at its minimum for 5 minutes."
   :open     => "Holds the damper wide open for 5 minutes."
   :sweep    => "Steps the damper from its minimum to wide open in 10 minutes."
@@ -29,17 +29,17 @@ pub view TestBench(place: Place) {
 
   <div class="part">
     <h3>"Test its damper"</h3>
-    <div class="movements">
-      for movement in Movement.all { <MovementButton movement={movement} place={place}/> }
+    <div class="damper-tests">
+      for test in DamperTest.all { <TestButton test={test} place={place}/> }
     </div>
     <p class="hint progress">
-      if console.floor.trial is some(trial) and trial.work == :repairing {
+      if console.floor.work is some(work) and work.kind == :repairing {
         "Tests have to wait for the repair."
-      } else if console.floor.trial is some(trial) {
-        target = if trial.work == :testing(:open_all) { "every room" } else { trial.place.title }
-        "Testing {target}: {trial.minutes_left()} min left."
+      } else if console.floor.work is some(work) {
+        target = if work.kind == :testing(:open_all) { "every room" } else { work.place.title }
+        "Testing {target}: {work.minutes_left()} min left."
       } else {
-        "Prices are the fan's energy over the next {costs.movement_minutes} minutes."
+        "Prices are the fan's energy over the next {costs.test_price_minutes} minutes."
       }
     </p>
     <ResponseCurve readings={@readings} minimum={place.minimum}/>
@@ -54,22 +54,22 @@ pub view TestBench(place: Place) {
   </div>
 }
 
-// A button that's `disabled` would drop the focus. `start_trial` ignores a press during a test.
-view MovementButton(movement: Movement, place: Place) {
-  live trial = console.floor.trial
-  live is_under_way = @trial?.work == :testing(movement) and console.floor.is_under_test(place)
+// A button that's `disabled` would drop the focus. `start_test` ignores a press during a test.
+view TestButton(test: DamperTest, place: Place) {
+  live work = console.floor.work
+  live is_under_way = @work?.kind == :testing(test) and console.floor.is_under_test(place)
 
   <button
-    data-movement={movement.name}
-    data-tip={purpose(movement)}
+    data-damper-test={test.name}
+    data-tip={purpose(test)}
     data-tip-side="top"
-    aria-disabled={@trial is not none}
+    aria-disabled={@work is not none}
     class.under-way={@is_under_way}
-    on.click={console.start_trial(movement, place)}
+    on.click={console.start_test(test, place)}
   >
-    <strong>{movement.title}</strong>
-    if @trial is none {
-      <span class="price">{words.price(costs.of_movement(console.floor, movement, place))}</span>
+    <strong>{test.title}</strong>
+    if @work is none {
+      <span class="price">{words.price(costs.of_test(console.floor, test, place))}</span>
     } else if @is_under_way and console.test_costs.last() is some(quoted) {
       <span class="price">{words.price(quoted)}</span>
     }

@@ -3,11 +3,11 @@ import ../helpers { let_run, open_paused, opening_session, shown, skip_hours, te
 
 with test_tabs
 
-test "each movement shows its own price, for the chosen room" {
+test "each test shows its own price, for the chosen room" {
   tab = open_paused()
   tab.click(tile(:legal))
   floor = opening_session().floor
-  expect Movement.all.map(movement => costs.of_movement(floor, movement, :legal)) == [-2, 5, 4, 121]
+  expect DamperTest.all.map(test => costs.of_test(floor, test, :legal)) == [-2, 5, 4, 121]
   expect shown(tab, ".price") == ["saves 2 Wh", "costs 5 Wh", "costs 4 Wh", "costs 121 Wh"]
 }
 
