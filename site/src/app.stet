@@ -40,7 +40,7 @@ view Page() {
     on.keydown={if @listener.press(event, commands) is some(shortcut) { run(shortcut) }}
   >
     <TopBar on.help={show_help()} on.service_call={@shows_jobs = true}/>
-    if console.service_call is some(call) { <CallBar call={call}/> }
+    if console.activity is :service_call(call) { <CallBar call={call}/> }
     if console.is_link_damaged {
       <p class="alert warning" role="alert">
         "This job's link is damaged, so the ordinary page has opened. Ask for the link again."

@@ -21,7 +21,7 @@ pub view JobDialog(on.close) {
         <button class="primary" on.click={draw()}><Icon name={icons.dices}/>"Draw a job"</button>
         <p>
           "Starts a new day with two or three hidden faults, and a room that someone has excluded."
-          if console.service_call is not none { " This abandons the call that you're on." }
+          if console.activity is :service_call(_) { " This abandons the call that you're on." }
         </p>
       </div>
       <SetJob/>
@@ -43,15 +43,16 @@ view SetJob() {
       <Icon name={icons.link}/>"Set this floor as a job"
     </button>
     <p id="job-note">
-      if console.mystery is not none {
-        "This is unavailable during a mystery, since its fault is hidden."
-      } else if console.service_call is not none {
-        "This is unavailable during a call, since its faults are hidden."
-      } else if @job is none {
-        "This is unavailable, since the floor has more than {most_faults} faults."
-      } else {
-        "Gives a link to this floor's faults and settings. Everyone who opens it gets the same job."
-        " A job doesn't carry the lowest pressure, which is {least_pressure} Pa in every call."
+      match console.activity {
+        :mystery(_, _) => "This is unavailable during a mystery, since its fault is hidden."
+        :service_call(_) => "This is unavailable during a call, since its faults are hidden."
+        :free_play(_) => if @job is none {
+          "This is unavailable, since the floor has more than {most_faults} faults."
+        } else {
+          "Gives a link to this floor's faults and settings. Everyone who opens it gets the same "
+          "job. A job doesn't carry the lowest pressure, which is {least_pressure} Pa in every "
+          "call."
+        }
       }
     </p>
     if @link is some(link) { <JobLink link={link}/> }

@@ -39,12 +39,10 @@ pub view RoomPanel(place: Place) {
       />
       "Exclude from the vote"
     </label>
-    if console.mystery is some(mystery) {
-      <Diagnosis place={place} wrong_guesses={mystery.wrong_guesses}/>
-    } else if console.service_call is some(call) {
-      <Repairs place={place} call={call}/>
-    } else {
-      <FaultPicker place={place}/>
+    match console.activity {
+      :free_play(_) => <FaultPicker place={place}/>
+      :mystery(mystery, _) => <Diagnosis place={place} wrong_guesses={mystery.wrong_guesses}/>
+      :service_call(call) => <Repairs place={place} call={call}/>
     }
     <TestBench place={place}/>
   </section>

@@ -23,7 +23,7 @@ fn advice(situation: Situation) -> Str {
     :uncomfortable(places) if places.any(place => console.floor.is_excluded(place)) =>
       "Taking a room's vote away saves fan energy, but it doesn't repair the room."
     :uncomfortable(_) => "The pressure isn't unusually high, so the fan alone wouldn't tell you."
-    :settled if console.service_call is not none =>
+    :settled if console.activity is :service_call(_) =>
       "Check your work and the vote's settings before you sign off."
     :settled => "Choose a room and break it, and watch what the fan does."
   }
@@ -43,13 +43,13 @@ pub view Headline() {
   <hgroup class="headline {tone(@situation)}">
     text = headline(@situation)
     <h2 aria-live="polite" class.long={text.size > 30}>{text}</h2>
-    if console.mystery is none {
-      <p>{advice(@situation)}</p>
-    } else {
+    if console.activity is :mystery(_, _) {
       <p>
         "One room has a hidden fault. Choose a suspect, test its damper, and name the cause."
         if @situation == :held_up { " {advice(@situation)}" }
       </p>
+    } else {
+      <p>{advice(@situation)}</p>
     }
   </hgroup>
 }

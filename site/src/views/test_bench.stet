@@ -43,7 +43,7 @@ pub view TestBench(place: Place) {
       }
     </p>
     <ResponseCurve readings={@readings} minimum={place.minimum}/>
-    if console.service_call is none {
+    if console.activity.shows_findings() {
       (verdict, reason) = wording(@finding)
       <p class="finding found-{@finding.name}" role="status">
         <strong>{verdict}</strong>" {reason}"

@@ -8,7 +8,7 @@ pub view TopBar(on.help, on.service_call) {
     <h1><Icon name={icons.fan}/>"The Room Driving the Fan"</h1>
     <ClockControls/>
     <div class="row starts">
-      <button data-tip="Start a new day with no faults." on.click={console.start_sound()}>
+      <button data-tip="Start a new day with no faults." on.click={console.start_over()}>
         <Icon name={icons.rotate_ccw}/>"Start over"
       </button>
       <button

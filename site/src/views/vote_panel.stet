@@ -47,7 +47,7 @@ pub view VotePanel() {
 // A slider that's `disabled` couldn't have the focus. `set_lowest` ignores a move during a call.
 view LowestPressure() {
   live lowest = console.floor.controller.lowest
-  live is_unavailable = console.service_call is not none
+  live is_unavailable = not console.activity.can_set_lowest()
 
   <label>
     <span class="name">"Lowest pressure " <strong class="lowest">"{@lowest} Pa"</strong></span>
