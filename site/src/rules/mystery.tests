@@ -1,9 +1,9 @@
-import ./suspects
+import ./headline
 
 test "every mystery starts with its room driving the fan" {
   place = each(Place.all)
   for fault in hidden_faults(place) {
-    expect suspects.situation(Mystery { place, fault }.session()) == :driven_by([place])
+    expect headline.situation(Mystery { place, fault }.session()) == :driven_by([place])
   }
 }
 

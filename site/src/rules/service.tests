@@ -1,6 +1,6 @@
 import ./costs
+import ./headline
 import ./jobs { stuck_boardroom }
-import ./suspects
 
 // The minutes since the day began.
 pub fn at(hour: Int, minute: Int) -> Int { (hour - 8) * 60 + minute }
@@ -31,7 +31,7 @@ test "a needless repair leaves the fault, and the headline counts it as a repair
   run_until(edit call, at(11, 0))
   expect boardroom_is_faulty(call) and call.has_just_repaired()
   expect call.needless == [Repair { began: at(10, 30), kind: :crushed, place: :boardroom }]
-  expect suspects.situation(call.session) == :easing
+  expect headline.situation(call.session) == :easing
 }
 
 test "during a repair or a test only the settings can be changed" {

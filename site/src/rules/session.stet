@@ -28,6 +28,15 @@ pub fn Sample.requests_from(self, place: Place) -> Int {
   @ballots.sum(ballot => if ballot.place == place { Int(ballot.requests) } else { 0 })
 }
 
+pub fn latest(history: [Sample], minutes: Size) -> [Sample] {
+  claim result.size == min(history.size, minutes)
+  claim every back in 1..=result.size {
+    identical(result[result.size - back], history[history.size - back])
+  }
+
+  history[max(history.size - minutes, 0)..]
+}
+
 pub type Session {
   pub readonly floor: Floor,
   pub readonly twin: Floor,

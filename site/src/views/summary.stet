@@ -1,10 +1,10 @@
 // What's going on, in a sentence and three figures.
 import ../console
 import ../rules/costs
-import ../rules/suspects { Situation }
+import ../rules/headline { Situation }
 import ../words
 
-fn headline(situation: Situation) -> Text {
+fn wording(situation: Situation) -> Text {
   match situation {
     :driven_by(places) => "{words.subject(places)} driving the fan"
     :easing => "The fan is easing down"
@@ -38,10 +38,10 @@ table tone(situation: Situation) -> Literal {
 }
 
 pub view Headline() {
-  live situation = suspects.situation(console.session)
+  live situation = headline.situation(console.session)
 
   <hgroup class="headline {tone(@situation)}">
-    text = headline(@situation)
+    text = wording(@situation)
     <h2 aria-live="polite" class.long={text.size > 30}>{text}</h2>
     if console.activity is :mystery(_, _) {
       <p>
