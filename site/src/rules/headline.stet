@@ -16,73 +16,13 @@ const telling_gap = 40
 // A room that holds the pressure steady wins only some of the votes, so several are looked at.
 const driving_minutes = 10
 
-// This goes by the repair's own date, so that a slip in `is_repaired_since` can't hide.
-spec fn has_asked_since_repair(session: Session, place: Place) -> Bool {
-  latest(session.history, driving_minutes).any(sample => {
-    sample.requests_from(place) > 0
-      and if session.repaired_at.get(place) is some(minute) { sample.minute > minute } else { true }
-  })
-}
-
-// Whether a past vote is won as things are set now, without what a room asked before its repair.
-spec fn still_wins(session: Session, sample: Sample) -> Bool {
-  standing = sample.ballots.filter(ballot => {
-    not (session.repaired_at.get(ballot.place) is some(minute) and minute >= sample.minute)
-  })
-
-  tally(standing, session.floor.controller.excluded) > session.floor.controller.ignored
-}
-
+// The claims are spelled out at the end of this file. The first is the rule, and the others rule
+// out headlines that would mislead.
 pub fn situation(session: Session) -> Situation {
-  // No room's discomfort is left out, whether or not it has a vote, and one that has no vote is
-  // never blamed for the fan.
-  claim every place: Place {
-    is_comfortable = session.floor.room(place).comfort() == :comfortable
-    match result {
-      :settled => is_comfortable
-      :uncomfortable(places) => places.has(place) != is_comfortable
-      :driven_by(places) => not (places.has(place) and session.floor.is_excluded(place))
-      :easing | :held_up => session.floor.controller.pressure > session.twin.controller.pressure
-    }
-  }
-
-  // The headline agrees with this minute's vote. If that's won, its winners are the ones named.
-  spec is_won = session.floor.counted_requests() > session.floor.controller.ignored
-  claim not (is_won and result is :easing | :held_up)
-  claim every place: Place {
-    if is_won and result is :driven_by(places) {
-      places.has(place)
-        == (session.floor.requests_from(place) > 0 and not session.floor.is_excluded(place))
-    }
-  }
-
-  // A won vote that leaves the fan 40 Pa above the sound floor's keeps rooms named for ten votes,
-  // however the gap moves. At any other time, the headline is about the fan just while it's that
-  // high.
-  spec is_high = session.floor.controller.pressure - session.twin.controller.pressure >= 40
-  spec was_driven = latest(session.history, 10).any(sample => {
-    still_wins(session, sample) and (is_high or sample.pressure - sample.twin_pressure >= 40)
-  })
-
-  claim (result is :driven_by(_)) == (was_driven or (is_high and is_won))
-  claim (result is :easing | :held_up) == (is_high and result is not :driven_by(_))
-  claim if result is :driven_by(places) { not places.is_empty() }
-
-  // The fan is said to be easing only if it's about to fall. The lowest pressure is blamed only if
-  // it has been turned up, and is what keeps the fan from falling.
-  spec settings = session.floor.controller
-  spec next = settings.pressure_after(session.floor.counted_requests())
-  claim if result is :easing { next < settings.pressure }
-  claim if result is :held_up {
-    next == settings.pressure and settings.pressure <= settings.lowest and settings.lowest > 60
-  }
-
-  // A room is named only for requests that it has made since it was last repaired.
-  claim every place: Place {
-    if result is :driven_by(places) and places.has(place) {
-      (is_won and session.floor.requests_from(place) > 0) or has_asked_since_repair(session, place)
-    }
-  }
+  claim follows_the_gap(session, result)
+  claim names_just_rooms_that_asked(session, result)
+  claim agrees_with_the_coming_vote(session, result)
+  claim leaves_out_no_discomfort(session, result)
 
   floor = session.floor
   is_racing = floor.controller.pressure >= session.twin.controller.pressure + telling_gap
@@ -125,7 +65,7 @@ fn was_driven_up(session: Session) -> Bool {
 // The rooms behind this minute's vote if it will raise the pressure, or else behind the latest vote
 // that still would.
 fn drivers(session: Session) -> List<Place> {
-  spec is_won = session.floor.counted_requests() > session.floor.controller.ignored
+  spec is_won = is_won_now(session)
   claim result.is_empty()
     == not (is_won or latest(session.history, 10).any(sample => still_wins(session, sample)))
   claim every place: Place { not (result.has(place) and session.floor.is_excluded(place)) }
@@ -149,5 +89,84 @@ fn drivers(session: Session) -> List<Place> {
     rise.requests_from(place) > 0
       and not controller.excluded.has(place)
       and not session.is_repaired_since(rise, place)
+  })
+}
+
+// The rest is for the claims. It has its own numbers and its own reading of a repair's date, so
+// that a slip in the code above can't hide.
+
+// A won vote that leaves the fan 40 Pa above the sound floor's keeps rooms named for ten votes,
+// however the gap moves. At any other time, the headline is about the fan just while it's that
+// high, and names rooms if this minute's vote or one of the last ten is won.
+spec fn follows_the_gap(session: Session, said: Situation) -> Bool {
+  is_high = session.floor.controller.pressure - session.twin.controller.pressure >= 40
+  was_driven = latest(session.history, 10).any(sample => {
+    still_wins(session, sample) and (is_high or sample.pressure - sample.twin_pressure >= 40)
+  })
+
+  is_driven = was_driven or (is_high and is_won_now(session))
+  match said {
+    :driven_by(places) => is_driven and not places.is_empty()
+    :easing | :held_up => not is_driven and is_high
+    :uncomfortable(_) | :settled => not is_driven and not is_high
+  }
+}
+
+// If this minute's vote is won, its winners are the ones named. Otherwise a named room still has a
+// vote, and has asked since it was last repaired.
+spec fn names_just_rooms_that_asked(session: Session, said: Situation) -> Bool {
+  :driven_by(places) = said else return true
+  every place: Place {
+    has_vote = not session.floor.is_excluded(place)
+    if is_won_now(session) {
+      places.has(place) == (has_vote and session.floor.requests_from(place) > 0)
+    } else {
+      not places.has(place) or (has_vote and has_asked_since_repair(session, place))
+    }
+  }
+}
+
+// The fan is said to be easing only if it's about to fall. The lowest pressure is blamed only if it
+// has been turned up, and is what keeps the fan from falling.
+spec fn agrees_with_the_coming_vote(session: Session, said: Situation) -> Bool {
+  settings = session.floor.controller
+  next = settings.pressure_after(session.floor.counted_requests())
+  match said {
+    :easing => next < settings.pressure
+    :held_up =>
+      next == settings.pressure and settings.pressure <= settings.lowest and settings.lowest > 60
+    else => true
+  }
+}
+
+// Unless the headline is about the fan, it has every uncomfortable room, with or without a vote.
+spec fn leaves_out_no_discomfort(session: Session, said: Situation) -> Bool {
+  every place: Place {
+    is_comfortable = session.floor.room(place).comfort() == :comfortable
+    match said {
+      :settled => is_comfortable
+      :uncomfortable(places) => places.has(place) != is_comfortable
+      else => true
+    }
+  }
+}
+
+spec fn is_won_now(session: Session) -> Bool {
+  session.floor.counted_requests() > session.floor.controller.ignored
+}
+
+// Whether a past vote is won as things are set now, without what a room asked before its repair.
+spec fn still_wins(session: Session, sample: Sample) -> Bool {
+  standing = sample.ballots.filter(ballot => {
+    not (session.repaired_at.get(ballot.place) is some(minute) and minute >= sample.minute)
+  })
+
+  tally(standing, session.floor.controller.excluded) > session.floor.controller.ignored
+}
+
+spec fn has_asked_since_repair(session: Session, place: Place) -> Bool {
+  latest(session.history, 10).any(sample => {
+    sample.requests_from(place) > 0
+      and if session.repaired_at.get(place) is some(minute) { sample.minute > minute } else { true }
   })
 }
