@@ -4,7 +4,6 @@ import ./jobs { Job, arrival_minute }
 import ./places { Place }
 import ./room { Room }
 import ./service { LogEntry, ServiceCall, was_mended }
-import ./work { WorkKind, repair_minutes }
 
 pub const most_ignored_to_pass = 1
 pub const pressure_margin = 40
@@ -141,11 +140,7 @@ fn check(call: ServiceCall, condition: Condition) -> Unmet? {
 }
 
 fn outcome_of(call: ServiceCall, entry: LogEntry) -> Outcome {
-  minutes_had = call.session.floor.minute - entry.minute
-  match entry.action {
-    :test(test, _) if minutes_had < WorkKind.testing(test).minutes() => :unfinished
-    :repair(_, _) if minutes_had < repair_minutes => :unfinished
-    :repair(_, _) if call.needless.any(repair => repair.began == entry.minute) => :needless
-    else => :done
-  }
+  if not entry.is_finished_by(call.session.floor.minute) { return :unfinished }
+  is_needless = call.needless.any(repair => repair.log_entry() == entry)
+  if is_needless { :needless } else { :done }
 }

@@ -5,7 +5,7 @@ import ./faults { Kind }
 import ./jobs { Job, arrival_minute }
 import ./places { Place }
 import ./session { Session }
-import ./work { DamperTest, Work, repair_minutes }
+import ./work { DamperTest, Work, WorkKind }
 
 // This is 14:30.
 pub const deadline_minute = 390
@@ -18,7 +18,20 @@ pub type Action =
 
 pub data LogEntry { minute: Size, action: Action }
 
+// Whether the work that began with this entry has had all its minutes. A setting takes none.
+pub fn LogEntry.is_finished_by(self, now: Size) -> Bool {
+  match @action {
+    :test(test, _) => now >= @minute + WorkKind.testing(test).minutes()
+    :repair(_, _) => now >= @minute + WorkKind.repairing.minutes()
+    :exclude(_, _) | :ignore(_) => true
+  }
+}
+
 pub data Repair { began: Size, kind: Kind, place: Place }
+
+pub fn Repair.log_entry(self) -> LogEntry {
+  LogEntry { minute: @began, action: :repair(@kind, @place) }
+}
 
 // `repair` is the one that's under way.
 pub type ServiceCall {
@@ -151,7 +164,7 @@ fn ServiceCall.advance(edit self) {
 
   if @is_over { return }
   @session.run(1)
-  if @repair is some(repair) and @session.floor.minute == repair.began + repair_minutes {
+  if @repair is some(repair) and repair.log_entry().is_finished_by(@session.floor.minute) {
     if not @session.finish_repair(repair.place, repair.kind) { @needless.push(repair) }
     @repair = none
   }
@@ -180,7 +193,7 @@ pub fn ServiceCall.has_just_repaired(self) -> Bool {
   }
 
   latest = @log.last_where(entry => entry.action is :test(_, _) | :repair(_, _)) else return false
-  latest.action is :repair(_, _) and @session.floor.minute - latest.minute >= repair_minutes
+  latest.action is :repair(_, _) and latest.is_finished_by(@session.floor.minute)
 }
 
 // While a repair runs, nothing shows whether it's the right one. Its kind makes no difference to

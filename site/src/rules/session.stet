@@ -84,7 +84,9 @@ pub type Session {
     identical(@floor.controller.excluded, old @floor.controller.excluded)
   }
   // A repair is neither forgotten nor dated ahead, so each later vote comes after it.
-  claim every method except [set_fault, finish_repair] { identical(@repaired_at, old @repaired_at) }
+  claim every method except [set_fault, finish_repair, record_repair] {
+    identical(@repaired_at, old @repaired_at)
+  }
   claim every _, minute in @repaired_at { minute <= @floor.minute }
   // The twin keeps the same time, and nothing that the trainee does reaches it.
   claim @twin.minute == @floor.minute
@@ -185,7 +187,6 @@ fn Session.advance(edit self) {
   if @history.size > history_minutes + 1 { _ = @history.remove(0) }
 }
 
-// What the tests found in the room no longer holds, so it's forgotten.
 pub fn Session.set_fault(edit self, place: Place, fault: Fault?) {
   // Taking a fault away is a repair, of that room alone. Changing a fault isn't one.
   claim every other: Place {
@@ -204,8 +205,7 @@ pub fn Session.set_fault(edit self, place: Place, fault: Fault?) {
   claim if fault is none { @history.all(sample => @is_repaired_since(sample, place)) }
 
   @floor.set_fault(place, fault)
-  @readings.retain(reading => reading.place != place)
-  if fault is none { @repaired_at[place] = @floor.minute }
+  if fault is none { @record_repair(place) } else { @forget_readings(place) }
 }
 
 // Takes the room's fault away if it's of this kind, and returns whether it was.
@@ -227,9 +227,23 @@ pub fn Session.finish_repair(edit self, place: Place, kind: Kind) -> Bool {
 
   is_needed = @floor.room(place).fault?.kind() == kind
   if is_needed { @floor.set_fault(place, none) }
-  @readings.retain(reading => reading.place != place)
-  @repaired_at[place] = @floor.minute
+  @record_repair(place)
   is_needed
+}
+
+fn Session.record_repair(edit self, place: Place) {
+  claim every other: Place {
+    @repaired_at.get(other)
+      == if other == place { some(@floor.minute) } else { (old @repaired_at).get(other) }
+  }
+
+  @forget_readings(place)
+  @repaired_at[place] = @floor.minute
+}
+
+// What the tests found in a room no longer holds once it's been changed or worked on.
+fn Session.forget_readings(edit self, place: Place) {
+  @readings.retain(reading => reading.place != place)
 }
 
 // A sample's vote was held in the minute before it, so a repair at its own minute came later.
