@@ -4,10 +4,11 @@ import router
 import ./rules/activity { Activity }
 import ./rules/controller { Ignored, Lowest }
 import ./rules/costs
+import ./rules/exercises { arrival_minute }
 import ./rules/faults { Fault, Kind }
 import ./rules/job_codes
 import ./rules/jobs { Job }
-import ./rules/mystery { Guess, Mystery, start_minute }
+import ./rules/mystery { Guess, Mystery }
 import ./rules/places { Place }
 import ./rules/service { ServiceCall }
 import ./rules/session { Session }
@@ -40,10 +41,13 @@ pub live floor = @session.floor
 pub live hides_faults = @activity.hides_faults()
 pub live report = @activity.report()
 
-// Without a job, the page opens on a fault that's at work, so that there's something to see.
 fn opening_activity() -> Activity {
   if linked_job() is some(job) { return :service_call(ServiceCall(job)) }
-  :free_play(Session.with_fault(:boardroom, :stuck(25), 90, 90))
+
+  // Otherwise there's a fault at work, so that there's something to see. The chart has an hour and
+  // a half of a sound floor, and as long again in which the fan has climbed to its highest.
+  (sound_for, faulty_for) = (90, 90)
+  :free_play(Session.with_fault(:boardroom, :stuck(25), sound_for, faulty_for))
 }
 
 fn linked_job() -> Job? { job_codes.parse(try router.query("job")) }
@@ -150,7 +154,7 @@ pub fn give_up() { end_mystery(false) }
 // A fault that was found is repaired. One that wasn't is left on show, for the trainee to study.
 fn end_mystery(is_solved: Bool) {
   :mystery(ended, _) = @activity else return
-  minutes = @floor.minute - start_minute
+  minutes = @floor.minute - arrival_minute
   @debrief = Debrief { mystery: ended, is_solved, minutes, test_costs: @test_costs }
   @selected = ended.place
   @activity = :free_play(@session)

@@ -1,6 +1,7 @@
 // How a service call's report is worded. The page and the saved text are both made from this.
+import ./rules/exercises { arrival_minute }
 import ./rules/job_codes
-import ./rules/jobs { Job, arrival_minute }
+import ./rules/jobs { Job }
 import ./rules/places { Place }
 import ./rules/reports { Outcome, Report, Unmet }
 import ./rules/service { Action, LogEntry }

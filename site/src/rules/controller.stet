@@ -8,6 +8,9 @@ pub const most_pressure = 400
 pub const most_lowest = 300
 pub const most_ignored = 8
 
+// This is for one room, in one minute.
+pub const most_requests = 3
+
 pub const trim = 4
 pub const response_per_request = 5
 pub const most_response = 15
@@ -15,7 +18,7 @@ pub const most_response = 15
 pub type Pascals = Int where least_pressure <= it <= most_pressure
 pub type Lowest = Int where least_pressure <= it <= most_lowest
 pub type Ignored = Int where 0 <= it <= most_ignored
-pub type Requests = Int where 0 <= it <= 3
+pub type Requests = Int where 0 <= it <= most_requests
 
 // What one room asks for in one minute.
 pub data Ballot { place: Place, requests: Requests }

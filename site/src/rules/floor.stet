@@ -7,7 +7,8 @@ import ./places { Place, room_count }
 import ./room { Room, requests_for }
 import ./work { DamperTest, Work }
 
-const starting_pressure = 220
+// This is more than a sound floor needs, so a new day begins with the controller trimming.
+pub const starting_pressure = 220
 
 pub type Floor {
   pub readonly minute: Size = 0,

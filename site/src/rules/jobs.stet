@@ -1,17 +1,13 @@
 // What a service call starts from: a few faults, and the settings that someone has left behind.
 import random
 import ./controller { Ignored }
+import ./exercises { arrival_minute, fault_minute, hidden_faults }
 import ./faults { Fault }
 import ./floor { Floor }
-import ./mystery { hidden_faults }
 import ./places { Place }
 import ./session { Session }
 
 pub const most_faults = 3
-
-// A job is in force from 9:00, and the trainee arrives at 10:30.
-const setup_minute = 60
-pub const arrival_minute = 150
 
 pub data Job {
   faults: Map<Place, Fault> = Map(),
@@ -55,7 +51,7 @@ pub fn Job.of_floor(floor: Floor) -> Job? {
   Job { faults, excluded: floor.controller.excluded, ignored: floor.controller.ignored }
 }
 
-// The day as the trainee finds it.
+// The day as the trainee finds it. The settings came into force with the faults.
 pub fn Job.session(self) -> Session {
   claim result.floor.minute == arrival_minute and result.floor.work is none
   claim result.floor.controller.ignored == @ignored and result.floor.controller.lowest == 60
@@ -65,10 +61,10 @@ pub fn Job.session(self) -> Session {
   }
 
   var session = Session()
-  session.run(setup_minute)
+  session.run(fault_minute)
   session.set_ignored(@ignored)
   for i, place in Place.all {
-    invariant session.floor.minute == setup_minute and session.floor.work is none
+    invariant session.floor.minute == fault_minute and session.floor.work is none
     invariant session.floor.controller.ignored == @ignored
     invariant every other: Place {
       session.floor.room(other).fault == if Int(other) < i { @faults.get(other) } else { none }
@@ -82,6 +78,6 @@ pub fn Job.session(self) -> Session {
     session.set_excluded(place, @excluded.has(place))
   }
 
-  session.run(arrival_minute - setup_minute)
+  session.run(arrival_minute - fault_minute)
   session
 }

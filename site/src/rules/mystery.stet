@@ -1,5 +1,6 @@
 // An exercise in which the trainee has to name a fault that the page has hidden.
 import random
+import ./exercises { arrival_minute, fault_minute, hidden_faults }
 import ./faults { Fault, Kind }
 import ./places { Place }
 import ./session { Session }
@@ -14,10 +15,6 @@ pub type Mystery {
   // The right answer is never held against the trainee.
   claim not @wrong_guesses.has(Guess { place: @place, kind: @fault.kind() })
 
-// The trainee is called in at this minute, when the fault has had time to show.
-pub const start_minute = 150
-const fault_minute = 60
-
 pub fn Mystery.new(seed: Int) -> Mystery {
   var rng = random.new(seed)
   place = Place.all[rng.below(Place.all.size)]
@@ -25,21 +22,8 @@ pub fn Mystery.new(seed: Int) -> Mystery {
   Mystery { place, fault: faults[rng.below(faults.size)] }
 }
 
-// Each is bad enough to drive the fan. The dampers and the ducts let about as much air through as
-// each other, so only a test can tell them apart.
-pub fn hidden_faults(place: Place) -> List<Fault> {
-  [
-    :stuck(25),
-    :stuck(30),
-    :crushed(80),
-    :crushed(85),
-    :heater(place.rated * 9),
-    :heater(place.rated * 11),
-  ]
-}
-
 pub fn Mystery.session(self) -> Session {
-  Session.with_fault(@place, @fault, fault_minute, start_minute - fault_minute)
+  Session.with_fault(@place, @fault, fault_minute, arrival_minute - fault_minute)
 }
 
 // Returns whether the guess is right. The same mistake counts only once.

@@ -1,6 +1,7 @@
 // How a service call went: whether it passed, and what was done in it.
 import ./costs
-import ./jobs { Job, arrival_minute }
+import ./exercises { arrival_minute }
+import ./jobs { Job }
 import ./places { Place }
 import ./room { Room }
 import ./service { LogEntry, ServiceCall, was_mended }

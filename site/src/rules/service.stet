@@ -2,7 +2,7 @@
 // clock and no chance of its own, so it goes by nothing but its job and what's done at each minute.
 import ./controller { Ignored }
 import ./faults { Kind }
-import ./jobs { Job, arrival_minute }
+import ./jobs { Job }
 import ./places { Place }
 import ./session { Session }
 import ./work { DamperTest, Work, WorkKind }

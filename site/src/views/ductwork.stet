@@ -1,7 +1,7 @@
 // The fan, the ducts and the dampers, as they're drawn over the floor plan.
 import ../rules/airflow { Flow, liters }
 import ../rules/ducts { Air, first_fork }
-import ../rules/floor { Floor }
+import ../rules/floor { Floor, starting_pressure }
 import ../rules/places { Place }
 import ./geometry { fan_x, junction_of, junction_x, middle_of, toward }
 
@@ -74,8 +74,9 @@ view Outlet(place: Place, opening: Int, flow: Flow) {
   </g>
 }
 
+// A sound floor's fan only comes down from where its day began, so one that's above that is racing.
 view Fan(pressure: Int, flow: Flow) {
-  <g class="fan" class.racing={pressure > 220} transform="translate({fan_x})">
+  <g class="fan" class.racing={pressure > starting_pressure} transform="translate({fan_x})">
     <text y="-62" class="reading">"{pressure} Pa"</text>
     <circle class="housing" r="46"/>
     <g class="wheel">

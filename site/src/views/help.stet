@@ -2,7 +2,7 @@
 import widgets/dialog
 import widgets/shortcuts { Command }
 import ../rules/controller { least_pressure, most_response, response_per_request, trim }
-import ../rules/jobs { arrival_minute }
+import ../rules/exercises { arrival_minute }
 import ../rules/reports { pressure_margin }
 import ../rules/service { deadline_minute }
 import ../rules/work { repair_minutes }

@@ -4,6 +4,10 @@ import ../rules/costs
 import ../rules/headline { Situation }
 import ../words
 
+// A line has room for about this many letters at the headline's usual size, which is enough to name
+// any one room. summary.css gives a longer headline smaller letters.
+const letters_a_line = 30
+
 fn wording(situation: Situation) -> Text {
   match situation {
     :driven_by(places) => "{words.subject(places)} driving the fan"
@@ -42,7 +46,7 @@ pub view Headline() {
 
   <hgroup class="headline {tone(@situation)}">
     text = wording(@situation)
-    <h2 aria-live="polite" class.long={text.size > 30}>{text}</h2>
+    <h2 aria-live="polite" class.long={text.size > letters_a_line}>{text}</h2>
     if console.activity is :mystery(_, _) {
       <p>
         "One room has a hidden fault. Choose a suspect, test its damper, and name the cause."

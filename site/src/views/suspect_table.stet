@@ -2,10 +2,14 @@
 import fields
 import extra/data_table { column }
 import ../console
+import ../rules/controller { most_requests }
 import ../rules/costs
 import ../rules/places { Place }
 import ../rules/suspects { Suspect, ranking_minutes }
 import ../words
+
+// A room's bar is full if it has sent all that it can at every vote that the ranking covers.
+const most_asked = most_requests * ranking_minutes
 
 pub data Row { rank: Int, place: Place, asked: Int, opening: Int }
 pub Row is fields.Fields
@@ -60,7 +64,7 @@ view Cell(row: Row, field: Str) {
     }
     "asked" => {
       <span class="bar">
-        <span style.width="{row.asked * 100 / (3 * ranking_minutes)}%"></span>
+        <span style.width="{row.asked * 100 / most_asked}%"></span>
       </span>
       <span class="asked">"{row.asked}"</span>
     }

@@ -1,6 +1,6 @@
 // The last four hours of pressure, and under it the requests that each room sent.
 import ../console
-import ../rules/controller { most_pressure }
+import ../rules/controller { most_pressure, most_requests }
 import ../rules/places { Place }
 import ../rules/session { Sample, history_minutes }
 import ../words
@@ -58,7 +58,7 @@ pub view Trend() {
           <Pressures history={@history}/>
           for place in Place.all {
             <g transform="translate(0 {lane_of(place)})" data-lane={place.name}>
-              for count in 1..=3 {
+              for count in 1..=most_requests {
                 <path
                   class="spell"
                   d={spells(@history, place, count)}
