@@ -5,6 +5,25 @@ import ./rules/places { Place }
 
 with test_tabs
 
+test "README.md's example runs as shown, however long the reader takes over each step" {
+  set_time_limit(120s)
+  reading_time = each(0s, 1.3s, 15s)
+  tab = open_tab("/")
+  wait(reading_time)
+  expect shown(tab, ".headline h2, .fan .reading") == ["Boardroom is driving the fan", "400 Pa"]
+  expect shown(tab, ".suspects tr:first-child :is(.link, .asked)") == ["1. Boardroom", "90"]
+  for button in ["1. Boardroom", test_button(:sweep)] { tab.click(button) }
+  wait(5.1s + reading_time)
+  expect shown(tab, ".finding strong") == ["The damper is stuck."]
+
+  tab.click("Repair")
+  expect shown(tab, ".headline h2") == ["The fan is easing down"]
+  wait(reading_time)
+  skip_hours(tab, 2)
+  expect numbers_in(shown(tab, ".fan .reading")[0])[0] < 180
+  expect shown(tab, ".headline h2") == ["Every room is comfortable"]
+}
+
 test "the clock runs at two minutes a second, or ten when it's fast" {
   tab = open_tab("/")
   wait(2.1s)
