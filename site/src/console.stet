@@ -24,7 +24,6 @@ pub table Speed | title: Str | minutes_a_tick: Size {
 // How a mystery ended.
 pub data Debrief { mystery: Mystery, is_solved: Bool, minutes: Int, test_costs: List<Int> }
 
-// A call's job is in the page's address for as long as the call lasts, so a reload begins it again.
 pub var activity = opening_activity()
 pub var is_link_damaged = router.query("job") is not none and @activity is :free_play(_)
 
@@ -113,7 +112,7 @@ pub fn draw_job() {
   begin(:service_call(ServiceCall(Job.draw(Random.below(1_000_000)))))
 }
 
-// Begins a new day. A call waits for the trainee to start its clock, since it has a deadline.
+// A call waits for the trainee to start its clock, since it has a deadline.
 fn begin(take fresh: Activity) {
   @activity = fresh
   @test_costs = []
@@ -123,6 +122,7 @@ fn begin(take fresh: Activity) {
   update_address()
 }
 
+// A call's job is in the page's address for as long as the call lasts, so a reload begins it again.
 fn update_address() {
   @is_link_damaged = false
   if @activity is :service_call(call) {
